@@ -19,3 +19,23 @@ pub fn works() -> Plant {
     },
   }
 }
+
+type Knob = Int where 0 <= it <= 15
+
+// How a generated plant differs from the works. Its rates and its clinker follow no curve.
+pub data Variation { rates: [Knob; 6], clinker: [Knob; 7], sharpness: Knob, bypass: Knob }
+
+pub fn Variation.plant(self) -> Plant {
+  base = works()
+  parts = F64(@clinker.sum() + 1)
+  Plant {
+    ..base,
+    clinker: List.filled_by(7, i => F64(@clinker[i] + Int(i == 0)) / parts),
+    rates: List.filled_by(6, i => base.rates[i] * (0.5 + F64(@rates[i]) / 8.0)),
+    separator: Separator {
+      ..base.separator,
+      sharpness: 1.0 + F64(@sharpness) / 3.0,
+      bypass: F64(@bypass) / 30.0,
+    },
+  }
+}
