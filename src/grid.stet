@@ -1,0 +1,90 @@
+// The settings to try: every feed rate of one range with every separator speed of another.
+import ./plant { Setting }
+
+// Exact decimals, so that steps of 0.1 land on the end of their range.
+pub type Amount = Decimal(3)
+
+pub fn as_float(amount: Amount) -> F64 { F64(amount.units) / 1000.0 }
+pub fn as_text(amount: Amount) -> Text { amount.text().without_trailing_zeros() }
+
+pub data Range { from: Amount, to: Amount, step: Amount } where 0 < from <= to, step > 0
+
+pub Range is Shown {
+  fn text(self) -> Text { "{as_text(@from)}:{as_text(@to)}:{as_text(@step)}" }
+}
+
+pub Range is FromText {
+  misfit = "must be a number or FROM:TO:STEP, rising, above 0 and to 3 decimals at most"
+
+  fn read(text: Str) -> Range? {
+    (from, to, step) = match text.split(':').list() {
+      [only] => (try Amount.read(only), try Amount.read(only), Amount.units(1000))
+      [a, b, c] => (try Amount.read(a), try Amount.read(b), try Amount.read(c))
+      else => return none
+    }
+
+    if 0 < from <= to and step > 0 { Range { from, to, step } } else { none }
+  }
+}
+
+pub fn Range.size(self) -> Int {
+  // The last step is the highest that doesn't go past the end.
+  claim result >= 1
+  claim @from.units + (result - 1) * @step.units <= @to.units < @from.units + result * @step.units
+
+  (@to.units - @from.units) / @step.units + 1
+}
+
+pub fn Range.at(self, index: Int) -> Amount {
+  require 0 <= index < @size()
+  claim result.units == @from.units + index * @step.units
+
+  @from + @step * index
+}
+
+pub data Point { feed_tph: Amount, speed_rpm: Amount }
+
+pub fn Point.setting(self) -> Setting {
+  Setting { feed_tph: as_float(@feed_tph), speed_rpm: as_float(@speed_rpm) }
+}
+
+// More output is better. At the same output, a slower rotor takes less energy.
+pub spec fn is_preferred(a: Point, b: Point) -> Bool {
+  a.feed_tph > b.feed_tph or (a.feed_tph == b.feed_tph and a.speed_rpm < b.speed_rpm)
+}
+
+// The points are numbered from the most preferred to the least. So each row has one feed rate, the
+// highest comes first, and the speed rises along a row.
+pub type Grid { pub readonly feeds: Range, pub readonly speeds: Range, pub readonly size: Size }
+  claim @size == @feeds.size() * @speeds.size()
+
+// Returns none if there are too many points to number.
+pub fn Grid.new(feeds: Range, speeds: Range) -> Grid? {
+  size = try Size.of(try feeds.size().checked_mul(speeds.size()))
+  Grid { feeds, speeds, size }
+}
+
+pub fn Grid.feed_of_row(self, row: Int) -> Amount { @feeds.at(@feeds.size() - 1 - row) }
+
+pub fn Grid.point(self, index: Int) -> Point {
+  require 0 <= index < @size
+
+  columns = @speeds.size()
+  Point { feed_tph: @feed_of_row(index / columns), speed_rpm: @speeds.at(index % columns) }
+}
+
+// This also shows that no point has two numbers.
+pub proof fn earlier_is_preferred(grid: Grid, earlier: Int, later: Int) {
+  require 0 <= earlier < later < grid.size
+  claim is_preferred(grid.point(earlier), grid.point(later))
+}
+
+// No pair of a feed rate and a speed is left out.
+pub proof fn has_every_pair(grid: Grid, feed: Int, speed: Int) {
+  require 0 <= feed < grid.feeds.size(), 0 <= speed < grid.speeds.size()
+
+  spec index = (grid.feeds.size() - 1 - feed) * grid.speeds.size() + speed
+  claim 0 <= index < grid.size
+  claim grid.point(index).feed_tph == grid.feeds.at(feed)
+  claim grid.point(index).speed_rpm == grid.speeds.at(speed)
+}
