@@ -1,5 +1,4 @@
 // How a setting ends.
-import ./sieves
 
 // How far the product may be from the feed, as a share of the feed.
 const mass_tolerance = 1e-4
@@ -46,17 +45,23 @@ pub fn Steady.product_tph(self) -> F64 { total_product(@splits) }
 pub fn Steady.rejects_tph(self) -> F64 { total_rejects(@splits) }
 pub fn Steady.load_tph(self) -> F64 { @feed_tph + @rejects_tph() }
 
-// These three return the percentage of a stream that passes each sieve.
-pub fn Steady.product_passing(self) -> List<F64> {
-  sieves.percent_passing(@splits.map(split => F64(split.product)))
-}
+// The discharge is what comes out of the mill, before the separator splits it.
+pub type Stream = discharge | rejects | product
 
-pub fn Steady.rejects_passing(self) -> List<F64> {
-  sieves.percent_passing(@splits.map(split => F64(split.rejects)))
-}
+// Returns the percentage of a stream that passes a sieve, or NaN if nothing flows in that stream.
+pub fn Steady.passing(self, stream: Stream, sieve: Int) -> F64 {
+  var finer = 0.0, coarser = 0.0
+  for class, split in @splits {
+    flow = match stream {
+      :discharge => F64(split.product) + F64(split.rejects)
+      :rejects => F64(split.rejects)
+      :product => F64(split.product)
+    }
 
-pub fn Steady.discharge_passing(self) -> List<F64> {
-  sieves.percent_passing(@splits.map(split => F64(split.product) + F64(split.rejects)))
+    if class < sieve { coarser += flow } else { finer += flow }
+  }
+
+  100.0 * (finer / (finer + coarser))
 }
 
 fn total_product(splits: [Split]) -> F64 {

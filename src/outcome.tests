@@ -7,9 +7,10 @@ test "a settled circuit knows its streams" {
   :settled(steady) = of_still_flows(100.0, 400.0, flows) else panic("it should settle")
   expect steady.product_tph() == 100.0 and steady.rejects_tph() == 200.0
   expect steady.load_tph() == 300.0
-  expect steady.product_passing() == [100.0, 75.0]
-  expect steady.rejects_passing() == [100.0, 12.5]
-  expect steady.discharge_passing()[1].is_near(33.333, 0.001)
+  expect steady.passing(each(Stream.all), 0) == 100.0
+  expect steady.passing(:product, 1) == 75.0
+  expect steady.passing(:rejects, 1) == 12.5
+  expect steady.passing(:discharge, 1).is_near(33.333, 0.001)
 }
 
 test "mass has to balance to 0.01% of the feed" {
