@@ -1,4 +1,5 @@
 // Plants for the tests to run.
+import ./grid { Grid, Range }
 import ./plant { Plant }
 import ./separator { Separator }
 
@@ -38,4 +39,10 @@ pub fn Variation.plant(self) -> Plant {
       bypass: F64(@bypass) / 30.0,
     },
   }
+}
+
+pub fn grid_of(feeds: Str, speeds: Str) -> Grid {
+  (some(feed_range), some(speed_range)) =
+    (Range.read(feeds), Range.read(speeds)) else panic("those are ranges")
+  Grid.new(feed_range, speed_range) else panic("it's small")
 }

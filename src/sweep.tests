@@ -1,0 +1,71 @@
+import ./plain
+import ./plant { Plant, Setting }
+import ./samples { Variation, grid_of }
+
+// At least 90% has to pass 45 microns, and at most 40% may pass 8.
+const cement: List<Target> = [
+  Target { sieve: 4, min_passing: 90.0 },
+  Target { sieve: 6, max_passing: 40.0 },
+]
+
+fn sweep_of(plant: Plant, grid: Grid, max_passes: Int = 2000) -> Sweep {
+  run(Job { circuit: Circuit.new(plant), grid, targets: cement, max_passes })
+}
+
+fn plain_verdict(plant: Plant, setting: Setting) -> Verdict {
+  flows = plain.circulate(plant, setting)
+  if flows.peak_load > plant.capacity_tph { return :overloaded }
+  total = plain.total(flows.product)
+  is_met = plain.total(flows.product[4..]) >= 0.9 * total and flows.product[6] <= 0.4 * total
+  if is_met { :on_target } else { :off_target }
+}
+
+test "it finds what a search with the plain model finds" {
+  swept = sweep_of(samples.works(), grid_of("60:160:10", "600:1800:150"))
+  var expected = List<Verdict>(), on_target = List<Setting>()
+  for feed in reverse 6..=16 {
+    for speed in 600..=1800 by 150 {
+      setting = Setting { feed_tph: F64(10 * feed), speed_rpm: F64(speed) }
+      verdict = plain_verdict(samples.works(), setting)
+      expected.push(verdict)
+      if verdict is :on_target { on_target.push(setting) }
+    }
+  }
+
+  expect expected.has(each(Verdict.on_target, :off_target, :overloaded))
+  expect swept.verdicts == expected
+  expect swept.best(1000).map(pick => pick.point.setting()) == on_target
+  expect swept.best(3).map(pick => pick.point.setting()) == on_target[..3]
+}
+
+test "each setting gets its own verdict, and is counted once, whatever the grid's shape" (
+  variation: Variation,
+  rows: u8,
+  columns: u8,
+  max_passes: u8,
+) {
+  (feeds, speeds) = (Int(rows % 6) + 1, Int(columns % 9) + 1)
+  grid = grid_of("40:{40 * feeds}:40", "300:{300 * speeds}:300")
+  swept = sweep_of(variation.plant(), grid, max_passes)
+  for index, verdict in swept.verdicts {
+    expect verdict == judge(swept.job.outcome_at(grid.point(index)), cement)
+  }
+
+  counts = swept.counts()
+  expect counts.settled + counts.overloaded + counts.unresolved == feeds * speeds
+  expect swept.best(100).size == counts.on_target
+}
+
+test "nothing is recommended if nothing has settled" {
+  swept = sweep_of(samples.works(), grid_of("60:100:10", "900:1200:100"), max_passes: 1)
+  expect swept.counts() == Counts { unresolved: 20 }
+  expect swept.best(5).is_empty()
+}
+
+test "a recommendation is for its own feed, within the mill's capacity" (variation: Variation) {
+  for pick in sweep_of(variation.plant(), grid_of("40:200:20", "800:1600:400")).best(5) {
+    feed_tph = pick.point.setting().feed_tph
+    expect pick.steady.product_tph().is_near(feed_tph, 1e-4 * feed_tph)
+    expect pick.steady.load_tph() <= 400.0
+  }
+}
