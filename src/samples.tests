@@ -1,6 +1,8 @@
 // Plants for the tests to run.
 import ./grid { Grid, Range }
-import ./plant { Plant }
+import ./lab { Lab, Passing, Survey }
+import ./plain
+import ./plant { Plant, Setting }
 import ./separator { Separator }
 
 // A plant that makes ordinary cement at about 100 t/h and 1,000 rpm.
@@ -45,4 +47,31 @@ pub fn grid_of(feeds: Str, speeds: Str) -> Grid {
   (some(feed_range), some(speed_range)) =
     (Range.read(feeds), Range.read(speeds)) else panic("those are ranges")
   Grid.new(feed_range, speed_range) else panic("it's small")
+}
+
+fn sieve_results(flows: [F64], places: Int) -> Passing {
+  List.filled_by(flows.size, i => {
+    (100.0 * (plain.total(flows[i..]) / plain.total(flows))).round_to(places)
+  })
+}
+
+// What a lab would find in the plain model of a plant, if it read its sieves to so many places.
+pub fn lab_of(plant: Plant, settings: [Setting], places: Int) -> Lab {
+  surveys = settings.map(setting => {
+    flows = plain.circulate(Plant { ..plant, capacity_tph: F64.infinity() }, setting)
+    discharge = List.filled_by(flows.product.size, i => flows.product[i] + flows.rejects[i])
+    speed_ratio = setting.speed_rpm / plant.separator.reference_rpm
+    Survey {
+      feed_tph: setting.feed_tph,
+      speed_rpm: setting.speed_rpm,
+      mill_kw: plant.mill_kw,
+      separator_kw: plant.separator.power_kw * speed_ratio * speed_ratio * speed_ratio,
+      clinker: sieve_results(plant.clinker, places),
+      discharge: sieve_results(discharge, places),
+      rejects: sieve_results(flows.rejects, places),
+      product: sieve_results(flows.product, places),
+    }
+  })
+
+  Lab { sieves: plant.sieves, capacity_tph: plant.capacity_tph, surveys, targets: [] }
 }
