@@ -12,7 +12,7 @@ import ./sieves { class_flows, percent_passing }
 
 // What it costs to change the slope of the rates against size by 1, on log scales. Sieves say
 // little about a class that's almost empty, and this makes its rate continue its neighbors' trend.
-const bend_cost = 0.3
+const bend_cost = 0.1
 
 // What it costs to move a parameter from its first guess by a factor of e. This only matters to one
 // that the surveys don't pin down, which could otherwise run off to infinity.
@@ -62,13 +62,12 @@ fn fit_rates(lab: Lab, balances: [Balance]) -> List<F64> {
       residuals.push(bend_cost * bend)
     }
 
-    // An error here ends up in the product, so it's measured against the feed and not the load.
+    // An error here ends up in the product or the rejects, so it's measured against the smaller.
     for flows in balances {
       ground = mill.grind(falls, rates, flows.inlet, flows.survey.mill_kw / flows.load_tph)
       misses = differences(percent_passing(ground), percent_passing(flows.discharge))
-      for miss in misses {
-        residuals.push(miss * flows.load_tph / flows.survey.feed_tph)
-      }
+      weight = flows.load_tph / min(flows.survey.feed_tph, flows.survey.rejects_tph())
+      for miss in misses { residuals.push(weight * miss) }
     }
 
     residuals

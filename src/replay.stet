@@ -1,0 +1,44 @@
+// Judges a fit, by circulating the fitted plant as each survey was run and comparing the samples.
+import ./lab { Passing, Survey }
+import ./lanes { Circuit }
+import ./outcome { Stream }
+import ./plant { Plant, Setting }
+import ./sieves
+
+// A fit is poor if it misses a sieve result by more than this many percentage points.
+pub const acceptable_miss = 2.0
+
+pub data Replay { rejects_tph: F64, worst_miss: F64 }
+
+// Returns none if the plant doesn't settle. The mill's capacity is left out, since it isn't fitted.
+pub fn replay(plant: Plant, survey: Survey, max_passes: Int) -> Replay? {
+  as_surveyed = Plant {
+    ..plant,
+    clinker: sieves.class_flows(survey.clinker, 1.0),
+    mill_kw: survey.mill_kw,
+    capacity_tph: F64.infinity(),
+  }
+
+  setting = Setting { feed_tph: survey.feed_tph, speed_rpm: survey.speed_rpm }
+  :settled(steady) = Circuit.new(as_surveyed).circulate([setting], max_passes)[0] else return none
+
+  var worst_miss = 0.0
+  for stream in Stream.all {
+    for sieve, measured in sample(survey, stream) {
+      worst_miss = max(worst_miss, (steady.passing(stream, sieve) - measured).abs())
+    }
+  }
+
+  Replay { rejects_tph: steady.rejects_tph(), worst_miss }
+}
+
+// A miss that's NaN isn't good.
+pub fn Replay.is_good(self) -> Bool { @worst_miss <= acceptable_miss }
+
+fn sample(survey: Survey, stream: Stream) -> Passing {
+  match stream {
+    :discharge => survey.discharge
+    :rejects => survey.rejects
+    :product => survey.product
+  }
+}

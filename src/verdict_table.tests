@@ -1,0 +1,47 @@
+import ./grid { Amount }
+import ./samples { grid_of }
+
+test "it joins runs of speeds, and feed rates that fare alike" {
+  choked: List<Verdict> = [:off_target, :overloaded, :overloaded, :overloaded]
+  mixed: List<Verdict> = [:off_target, :on_target, :unresolved, :off_target]
+  expect format(grid_of("99.5:100.5:0.5", "700:1000:100"), choked + choked + mixed).lines() == [
+    "feed t/h   on target  off target  overloaded  unresolved",
+    "100-100.5  -          700         800-1000    -",
+    "99.5       800        700,1000    -           900",
+  ]
+}
+
+// Returns the whole numbers that a cell such as "1-3,5" lists.
+fn numbers_in(cell: Str) -> List<Int> {
+  var numbers = List<Int>()
+  if cell == "-" { return numbers }
+  for part in cell.split(',') {
+    ends = part.split('-').map(end => end.to_int() else panic("that's a number"))
+    for number in ends[0]..=ends[ends.size - 1] { numbers.push(number) }
+  }
+
+  numbers
+}
+
+// Rows are drawn from just three patterns, so that neighbors are often alike.
+test "read back, the table has each setting exactly once, under its own verdict" (
+  patterns: [[Verdict; 5]; 3],
+  choices: [u8; 6],
+) {
+  verdicts = choices.flat_map(choice => copy patterns[Int(choice % 3)][..])
+  var seen = List.filled(30, 0)
+  for line in format(grid_of("1:6:1", "1:5:1"), verdicts).lines()[1..] {
+    cells = line.words().list()
+    for feed in numbers_in(cells[0]) {
+      for column, verdict in [Verdict.on_target, :off_target, :overloaded, :unresolved] {
+        for speed in numbers_in(cells[column + 1]) {
+          index = (6 - feed) * 5 + speed - 1
+          expect verdicts[index] == verdict
+          seen[index] += 1
+        }
+      }
+    }
+  }
+
+  expect seen.all(times => times == 1)
+}
