@@ -1,4 +1,3 @@
-import ./grid { Amount }
 import ./samples { grid_of }
 
 test "it joins runs of speeds, and feed rates that fare alike" {

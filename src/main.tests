@@ -1,0 +1,87 @@
+// These tests run the real main on a simulated machine.
+import server/scenarios { CommandResult, run_command, write_file }
+
+const works: Str = embed "../examples/works.json"
+
+fn with_tool(scene: fn()) {
+  scenarios.run(main, autostart: false, files: [("works.json", works)], scene)
+}
+
+// Runs the command on the example, once a part of it has been replaced.
+fn run_changed(part: Str, replacement: Str, options: Str) -> CommandResult {
+  expect works.contains(part)
+  write_file("changed.json", works.replace(part, replacement))
+  run_command("changed.json {options}")
+}
+
+fn refusal(message: Str) -> CommandResult {
+  CommandResult { exit_code: 2, stderr: "cement-mill: {message}\n" }
+}
+
+test "it recommends the highest feed that meets the targets, at the slowest speed" with scenarios {
+  with_tool(() => {
+    ran = run_command("works.json --feed 90:100:5 --speed 1000:1300:50 --best 2")
+    expect ran.exit_code == 0 and ran.stderr == ""
+    expect ran.stdout.lines()[..8] == [
+      "Recommended: 95 t/h at 1050 rpm, using 40.23 kWh/t.",
+      "Tried 21 settings: 16 settled (12 on target), 5 overloaded, 0 unresolved.",
+      "",
+      "Best settings",
+      "feed t/h   rpm  kWh/t  mill load t/h  of capacity  circulating load",
+      "      95  1050  40.23          205.6        85.7%            116.4%",
+      "      95  1100  40.58          213.1        88.8%            124.3%",
+      "",
+    ]
+
+    expect ran.stdout.contains("      45     3.20      62.48    37.89    91.10  at least 91: met\n")
+    expect ran.stdout.contains("     t/h    95.00     205.60   110.60    95.00\n")
+    expect ran.stdout.lines().last_items(3) == [
+      "100       -          1000-1100   1150-1300   -",
+      "95        1050-1250  1000        1300        -",
+      "90        1000-1300  -           -           -",
+    ]
+  })
+}
+
+test "a single setting that misses is shown, but isn't recommended" with scenarios {
+  with_tool(() => {
+    ran = run_command("works.json --feed 105 --speed 900")
+    expect ran.exit_code == 1 and ran.stdout.starts_with("Nothing is recommended")
+    expect ran.stdout.contains("87.55  at least 91: MISSED\n")
+    expect not ran.stdout.contains("Best settings")
+  })
+}
+
+test "a cement that's too fine misses too" with scenarios {
+  with_tool(() => {
+    limits = `"min_passing": 10, "max_passing": 21`
+    ran = run_changed(`"max_passing": 30`, limits, "--feed 95 --speed 1050")
+    expect ran.exit_code == 1 and ran.stdout.contains("21.10  10 to 21: MISSED\n")
+  })
+}
+
+test "a setting that hasn't settled has no size distribution" with scenarios {
+  with_tool(() => {
+    choked = run_command("works.json --feed 200 --speed 1050")
+    expect choked.stdout.contains("0 settled (0 on target), 1 overloaded, 0 unresolved.")
+    cut_short = run_command("works.json --feed 95 --speed 1050 --max-passes 3")
+    expect cut_short.stdout.contains("0 settled (0 on target), 0 overloaded, 1 unresolved.")
+    for ran in [choked, cut_short] {
+      expect ran.exit_code == 1 and not ran.stdout.contains("Percent passing")
+    }
+  })
+}
+
+test "bad input is refused with a reason" with scenarios {
+  with_tool(() => {
+    expect run_command("x --feed 95 --speed 1050") == refusal(`"x": no such file or folder`)
+    expect run_changed(`"capacity_tph": 240`, `"capacity_tph": 0`, "--feed 95 --speed 1050")
+      == refusal(`"capacity_tph": must be above zero`)
+    expect run_command("works.json --feed 1:9000000000:1 --speed 1:9000000000:1")
+      == refusal("--feed and --speed give too many settings to count")
+    for options in ["--feed 95", "--feed 0 --speed 900", "--feed 95 --speed 900 --best 0"] {
+      ran = run_command("works.json {options}")
+      expect ran.exit_code == 2 and ran.stdout == ""
+    }
+  })
+}
