@@ -6,9 +6,11 @@ import cli
 import io
 import system
 import ./fit
+import ./fit_report { Checked }
 import ./grid { Grid, Range }
 import ./lab { Lab }
 import ./lanes { Circuit }
+import ./replay { replay }
 import ./report
 import ./sweep { Job }
 import ./verdict_table
@@ -45,9 +47,16 @@ fn study(results: Lab, settings: Grid, options: Options) -> Study {
   })
 
   picks = swept.best(options.best)
-  var sections: List<Text> = [
-    report.headline(plant, picks) + report.tally(swept.counts(), settings.size),
-  ]
+  checks = results.surveys.map(survey => Checked {
+    survey,
+    replay: replay(plant, survey, max(options.max_passes, default_passes)),
+  })
+
+  var summary = report.headline(plant, picks) + report.tally(swept.counts(), settings.size)
+  if picks.first() is some(best) { summary += report.cautions(swept, best) }
+  summary += fit_report.cautions(checks, plant.capacity_tph)
+
+  var sections: List<Text> = [summary]
   if picks.first() is some(best) {
     sections.push(report.best_settings(plant, picks))
     sections.push(report.distributions(results, plant, best.point, best.steady))
@@ -56,6 +65,9 @@ fn study(results: Lab, settings: Grid, options: Options) -> Study {
     sections.push(report.distributions(results, plant, settings.point(0), steady))
   }
 
+  sections.push(fit_report.rates(plant))
+  sections.push(fit_report.separator(plant))
+  sections.push(fit_report.surveys(checks))
   sections.push(
     "Separator speeds in rpm, by how they end. The overloaded ones choke the mill.\n"
       + verdict_table.format(settings, swept.verdicts)

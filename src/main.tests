@@ -85,3 +85,56 @@ test "bad input is refused with a reason" with scenarios {
     }
   })
 }
+
+fn cautions_of(ran: CommandResult) -> List<Text> {
+  ran.stdout.lines().filter_map(line => line.strip_prefix("Caution: ").map(rest => "{rest}"))
+}
+
+test "it shows the fit, and how well that matches each survey" with scenarios {
+  with_tool(() => {
+    ran = run_command("works.json --feed 95 --speed 1050")
+    expect cautions_of(ran).is_empty()
+    expect ran.stdout.contains("     63     45  0.0767\n")
+    expect ran.stdout.contains("cut size 41.9 um at 900 rpm, sharpness 2.60, bypass 15.9%")
+    expect ran.stdout.contains("900            109.4%        109.0%       0.33 points\n")
+  })
+}
+
+test "it warns of surveys that contradict each other, or the capacity" with scenarios {
+  with_tool(() => {
+    expect cautions_of(run_changed("1150", "700", "--feed 95 --speed 1050")) == [
+      "the model fits survey 1 poorly, so don't rely on these results.",
+      "the model fits survey 2 poorly, so don't rely on these results.",
+    ]
+
+    expect cautions_of(run_changed(": 240", ": 215", "--feed 95 --speed 1050"))
+      == ["survey 1 put 219.9 t/h through the mill, which is above its capacity."]
+  })
+}
+
+test "it says when a higher output may have been missed" with scenarios {
+  with_tool(() => {
+    expect cautions_of(run_command("works.json --feed 80:90:5 --speed 900:1100:100"))
+      == ["that's the highest feed rate tried, so a higher one may work too."]
+    expect cautions_of(run_command("works.json --feed 75:95:20 --speed 1050 --max-passes 25"))
+      == ["a higher feed rate is unresolved, and may work with more --max-passes."]
+  })
+}
+
+table Field | name_and_value: Str   | key: Str {
+  capacity  | `"capacity_tph": 240` | "capacity_tph"
+  feed      | `"feed_tph": 105`     | "feed_tph"
+  speed     | `"speed_rpm": 900`    | "speed_rpm"
+  mill      | `"mill_kw": 3620`     | "mill_kw"
+  separator | `"separator_kw": 140` | "separator_kw"
+}
+
+test "an absurd number still gives a whole report" with scenarios {
+  field = each(Field.all)
+  absurd = `"` + field.key + `": ` + each("5e-324", "1.7e308")
+  with_tool(() => {
+    ran = run_changed(field.name_and_value, absurd, "--feed 95 --speed 1050")
+    expect ran.stderr == "" and ran.stdout.contains("Tried 1 setting: ")
+    expect ran.exit_code == if ran.stdout.starts_with("Recommended") { 0 } else { 1 }
+  })
+}

@@ -5,7 +5,7 @@ import ./lab { Lab }
 import ./outcome { Steady, Stream }
 import ./plant { Plant }
 import ./sieves
-import ./sweep { Counts, Pick }
+import ./sweep { Counts, Pick, Sweep }
 import ./targets { Target }
 
 pub fn headline(plant: Plant, picks: [Pick]) -> Text {
@@ -16,9 +16,25 @@ pub fn headline(plant: Plant, picks: [Pick]) -> Text {
 }
 
 pub fn tally(counts: Counts, tried: Int) -> Text {
-  "Tried {tried.with_noun("setting", "settings")}: {counts.settled} settled "
-    + "({counts.on_target} on target), {counts.overloaded} overloaded, "
-    + "{counts.unresolved} unresolved.\n"
+  "Tried {tried.with_noun("setting", "settings")}: {counts.settled.with_commas()} settled "
+    + "({counts.on_target.with_commas()} on target), {counts.overloaded.with_commas()} overloaded, "
+    + "{counts.unresolved.with_commas()} unresolved.\n"
+}
+
+// Returns a line for each reason that a higher output than the best one might be possible.
+pub fn cautions(swept: Sweep, best: Pick) -> Text {
+  var lines = ""
+  columns = swept.job.grid.speeds.size()
+  higher_feeds = swept.verdicts[..best.index - best.index % columns]
+  if higher_feeds.is_empty() and swept.job.grid.feeds.size() > 1 {
+    lines.add("Caution: that's the highest feed rate tried, so a higher one may work too.\n")
+  }
+
+  if higher_feeds.has(:unresolved) {
+    lines.add("Caution: a higher feed rate is unresolved, and may work with more --max-passes.\n")
+  }
+
+  lines
 }
 
 pub fn best_settings(plant: Plant, picks: [Pick]) -> Text {

@@ -1,0 +1,64 @@
+// The report's sections on the fit: what was found, and how far to trust it.
+import ./lab { Survey }
+import ./plant { Plant }
+import ./replay { Replay }
+import ./report { number_table, percent }
+
+pub data Checked { survey: Survey, replay: Replay? }
+
+pub fn rates(plant: Plant) -> Text {
+  var rows: List<List<Text>> = [["from um", "to um", "t/kWh"]]
+  for class, rate in plant.rates {
+    rows.push(["{plant.sieves[class]}", "{plant.sieves[class + 1]}", rate.to_fixed(4)])
+  }
+
+  "Fitted breakage rates\n" + number_table(rows)
+}
+
+pub fn separator(plant: Plant) -> Text {
+  curve = plant.separator
+  "Fitted separator: cut size {curve.cut_um.to_fixed(1)} um at {curve.reference_rpm} rpm, "
+    + "sharpness {curve.sharpness.to_fixed(2)}, bypass {percent(curve.bypass, 1.0)}\n"
+}
+
+pub fn surveys(checks: [Checked]) -> Text {
+  var rows: List<List<Text>> = [
+    ["survey", "feed t/h", "rpm", "circulating load", "in the model", "worst sieve miss"],
+  ]
+
+  for index, check in checks {
+    survey = check.survey
+    var row: List<Text> = ["{index + 1}", "{survey.feed_tph}", "{survey.speed_rpm}"]
+    row.push(percent(survey.rejects_tph(), survey.feed_tph))
+    if check.replay is some(found) {
+      row.push(percent(found.rejects_tph, survey.feed_tph))
+      row.push("{found.worst_miss.to_fixed(2)} points")
+    } else {
+      row.push("doesn't settle")
+    }
+
+    rows.push(row)
+  }
+
+  "The surveys, replayed in the fitted model\n" + number_table(rows)
+}
+
+// Returns a line for each reason to doubt the lab's file or the fit.
+pub fn cautions(checks: [Checked], capacity_tph: F64) -> Text {
+  var lines = ""
+  for index, check in checks {
+    if not (check.replay is some(found) and found.is_good()) {
+      lines.add(
+        "Caution: the model fits survey {index + 1} poorly, so don't rely on these results.\n"
+      )
+    }
+
+    load = check.survey.feed_tph + check.survey.rejects_tph()
+    if load > capacity_tph {
+      lines.add("Caution: survey {index + 1} put {load.to_fixed(1)} t/h through the mill, ")
+      lines.add("which is above its capacity.\n")
+    }
+  }
+
+  lines
+}
