@@ -1,0 +1,46 @@
+#!/bin/sh
+# Runs the built program, $PROGRAM, whose vector code and threads the other tests only imitate.
+set -eu
+
+works=$(dirname "$0")/../examples/works.json
+
+# Runs the program, saves what it prints in the files out and err, and checks its exit code.
+expect_exit() {
+  expected=$1
+  shift
+  code=0
+  "$PROGRAM" "$@" > out 2> err || code=$?
+  [ "$code" = "$expected" ] || { echo "$*: exit code $code, not $expected: $(cat err)"; exit 1; }
+}
+
+expect_text() {
+  grep -qF -- "$2" "$1" || { echo "expected '$2' in $1, but got: $(head -40 "$1")"; exit 1; }
+}
+
+# The README's example.
+expect_exit 0 "$works" --feed 80:125:5 --speed 700:1500:50 --best 2
+expect_text out 'Recommended: 95 t/h at 1050 rpm, using 40.23 kWh/t.'
+expect_text out 'Tried 170 settings: 86 settled (42 on target), 84 overloaded, 0 unresolved.'
+
+# Ten million settings, which don't fill the last batch. Two runs have to agree exactly.
+expect_exit 0 "$works" --feed 60:160:0.01 --speed 600:1600:1
+expect_text out 'Recommended: 99.8 t/h at 1131 rpm'
+expect_text out 'Tried 10,011,001 settings: '
+counted=$(sed -n 2p out | tr -d , | awk '{ print $4 + $9 + $11 }')
+[ "$counted" = 10011001 ] || { echo "the counts add up to $counted"; exit 1; }
+mv out first
+expect_exit 0 "$works" --feed 60:160:0.01 --speed 600:1600:1
+cmp first out
+
+# The winner meets its targets when it's run alone, and no speed does at the next feed rate up.
+expect_exit 0 "$works" --feed 99.8 --speed 1131
+expect_exit 1 "$works" --feed 99.81 --speed 600:1600:1
+
+expect_exit 2 missing.json --feed 95 --speed 1050
+expect_text err 'no such file or folder'
+
+if [ -w /dev/full ]; then
+  code=0
+  "$PROGRAM" "$works" --feed 95 --speed 1050 > /dev/full 2> err || code=$?
+  [ "$code" = 3 ] || { echo "a lost report gave exit code $code"; exit 1; }
+fi
