@@ -13,3 +13,15 @@
 5. No setting that meets the targets has a higher output than the one that's recommended.
 6. A setting that loads the mill beyond its capacity is never called settled.
 7. A setting's result doesn't depend on which other settings are tried beside it.
+
+## Other rules
+- Among settings with the same output, the slowest separator is best, since it takes the least energy.
+- A product that's exactly at a target's limit meets it. No margin is added, and the unrounded number decides.
+- Energy per ton counts the mill and the separator, and no fans or conveyors. The mill draws the same power at every load.
+- With several surveys, the sweep uses their average mill power and clinker.
+- The flow of rejects isn't measured. It's worked out from the sieve results of the discharge, the rejects and the product.
+- A class that's almost empty in every sample gets a rate that continues its neighbors' trend.
+- A survey is refused unless its product is finer than its clinker and its rejects, and its discharge is between its rejects and its product. So is a file with an unknown field, no survey or no target.
+- The report cautions if the fitted model misses a survey's sieve result by more than 2 points, if a survey exceeded the capacity, if the best feed rate is the highest of several that were tried, or if a higher one is unresolved. A caution doesn't change the recommendation or the exit code.
+- A setting whose flows stop changing without balancing is unresolved. Rounding can cause that where the rejects are hundreds of times the feed.
+- A range stops at its last step that isn't past its end, and its numbers have at most three decimals.
