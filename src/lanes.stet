@@ -1,55 +1,16 @@
 // Circulates powder until it settles, for a batch of settings at once, one in each SIMD lane.
 //
-// The circuit starts empty. In each pass the mill grinds the fresh feed and the last pass's
-// rejects, and the separator splits what comes out. Mass only moves to finer classes, so a pass is
-// a single walk from coarse to fine, which takes each class through all of the mill's sections and
-// the separator while the falling fragments stay in registers.
+// Each lane ends exactly as circuit.stet says that its setting does.
 import masks
-import ./mill { dust_share, sections }
+import ./circuit { Circuit, Class, still_tolerance }
+import ./mill { sections }
 import ./outcome { Outcome, Split }
-import ./plant { Plant, Setting }
-import ./sieves
+import ./plant { Setting }
 
 pub const lane_count = 16
 
-// A lane is still once a pass changes its rejects, summed over the classes, by no more than this
-// share of its feed.
-const still_tolerance = 1e-5
-
 type Row = [F32; lane_count]
 const zeros: Row = [0.0; lane_count]
-
-// What all lanes share about a size class. Dust and chips are both carried as the whole mass that
-// broke, so their shares of it are folded into what's caught.
-data Class {
-  clinker: F32,
-  halving_tph: F32,  // the load at which a section breaks half of the class
-  dust_caught: F32,
-  dust_falls: F32,
-  chips_caught: F32,
-  chips_falls: F32,
-}
-
-// A plant, in the form that the lanes read.
-pub type Circuit { plant: Plant, classes: List<Class>, size_factors: List<F64> }
-
-pub fn Circuit.new(take plant: Plant) -> Circuit {
-  falls = mill.falls(plant.sieves)
-  classes = List.filled_by(falls.size, i => {
-    rate = if i < plant.rates.size { plant.rates[i] } else { 0.0 }
-    Class {
-      clinker: F32(plant.clinker[i]),
-      halving_tph: F32(rate * plant.mill_kw / F64(sections)),
-      dust_caught: F32(dust_share * (1.0 - falls[i].dust)),
-      dust_falls: F32(falls[i].dust),
-      chips_caught: F32((1.0 - dust_share) * (1.0 - falls[i].chips)),
-      chips_falls: F32(falls[i].chips),
-    }
-  })
-
-  size_factors = sieves.grain_sizes(plant.sieves).map(size => plant.separator.size_factor(size))
-  Circuit { plant, classes, size_factors }
-}
 
 // One size class in every lane.
 data Stream { product_share: Row, product: Row, rejects: Row }
@@ -60,15 +21,15 @@ type Batch { feed: Row, load: Row, streams: List<Stream>, passes: Int = 0 }
 data Ended { overloaded: u16 = 0, still: u16 = 0 }
 
 // Returns how each setting ends.
-pub fn Circuit.circulate(self, settings: [Setting], max_passes: Int) -> List<Outcome> {
+pub fn circulate(circuit: Circuit, settings: [Setting], max_passes: Int) -> List<Outcome> {
   require 1 <= settings.size <= lane_count
   claim result.size == settings.size
 
-  var batch = @empty_batch(settings)
+  var batch = empty_batch(circuit, settings)
   var outcomes = List.filled(settings.size, Outcome.unresolved)
   var running = u16((1 << settings.size) - 1)
   while running != 0 and batch.passes < max_passes {
-    ended = batch.run(@classes, F32(@plant.capacity_tph), running, max_passes)
+    ended = batch.run(circuit.classes, F32(circuit.plant.capacity_tph), running, max_passes)
 
     // A lane is read out on the pass that ends it. It goes on circulating until the others have
     // ended, but nothing looks at it again, so its neighbors can't affect its outcome.
@@ -78,7 +39,11 @@ pub fn Circuit.circulate(self, settings: [Setting], max_passes: Int) -> List<Out
       outcomes[lane] = if (ended.overloaded >> lane) & 1 == 1 {
         :overloaded
       } else {
-        outcome.of_still_flows(settings[lane].feed_tph, @plant.capacity_tph, batch.splits(lane))
+        outcome.of_still_flows(
+          settings[lane].feed_tph,
+          circuit.plant.capacity_tph,
+          batch.splits(lane),
+        )
       }
 
       unread = masks.clear_first_set_bit(unread)
@@ -91,20 +56,20 @@ pub fn Circuit.circulate(self, settings: [Setting], max_passes: Int) -> List<Out
 }
 
 // Spare lanes repeat the last setting.
-simd fn Circuit.empty_batch(self, settings: [Setting]) -> Batch {
+simd fn empty_batch(circuit: Circuit, settings: [Setting]) -> Batch {
   require settings.size >= 1
 
   var feed = zeros, speed_factors = [0.0; lane_count]
   for k in 0..lane_count {
     setting = settings[min(k, settings.size - 1)]
     feed[k] = F32(setting.feed_tph)
-    speed_factors[k] = @plant.separator.speed_factor(setting.speed_rpm)
+    speed_factors[k] = circuit.plant.separator.speed_factor(setting.speed_rpm)
   }
 
-  separator = @plant.separator
+  separator = circuit.plant.separator
   var streams = List<Stream>()
-  streams.reserve(@size_factors.size)
-  for size_factor in @size_factors {
+  streams.reserve(circuit.size_factors.size)
+  for size_factor in circuit.size_factors {
     var product_share = zeros
     for k in 0..lane_count {
       product_share[k] = F32(separator.product_share(size_factor, speed_factors[k]))

@@ -1,85 +1,23 @@
-import ./plain
-import ./samples { Variation }
-
-const enough_passes = 2000
-
-fn setting(feed_tph: F64, speed_rpm: F64) -> Setting { Setting { feed_tph, speed_rpm } }
-
-// From a trickle to more than the mill can take, and from a slow rotor to a very fast one.
-fn setting_of(choice: (u8, u8)) -> Setting {
-  setting(10.0 + 1.6 * F64(choice.0), 300.0 + 8.0 * F64(choice.1))
-}
-
-fn run_alone(plant: Plant, chosen: Setting, max_passes: Int = enough_passes) -> Outcome {
-  Circuit.new(plant).circulate([chosen], max_passes)[0]
-}
-
-// The lanes stop a little short of the true steady state, so a load within 0.1% of the capacity may
-// go either way.
-fn expect_plain_outcome(plant: Plant, chosen: Setting, ended: Outcome) {
-  expected = plain.circulate(plant, chosen)
-  match ended {
-    :settled(steady) => {
-      product = steady.splits.map(split => F64(split.product))
-      rejects = steady.splits.map(split => F64(split.rejects))
-      expect expected.is_still and expected.peak_load <= 1.001 * plant.capacity_tph
-      expect plain.are_near(product, expected.product, 1e-4 * chosen.feed_tph)
-      expect plain.are_near(rejects, expected.rejects, 1e-3 * plant.capacity_tph)
-    }
-    :overloaded => expect expected.peak_load >= 0.999 * plant.capacity_tph
-    :unresolved => panic("there were enough passes")
-  }
-}
-
-test "every lane agrees with the plain model" (variation: Variation, choices: [(u8, u8); 16]) {
-  plant = variation.plant()
-  settings = choices.map(setting_of)
-  for lane, ended in Circuit.new(plant).circulate(settings, enough_passes) {
-    expect_plain_outcome(plant, settings[lane], ended)
-  }
-}
+import ./samples { Variation, setting_of }
 
 test "lanes that settle and lanes that choke share a batch" {
-  settings = List.filled_by(lane_count, k => setting(40.0 + 10.0 * F64(k), 1200.0))
-  outcomes = Circuit.new(samples.works()).circulate(settings, enough_passes)
+  works = Circuit.new(samples.works())
+  settings =
+    List.filled_by(lane_count, k => Setting { feed_tph: 40.0 + 10.0 * F64(k), speed_rpm: 1200.0 })
+  outcomes = circulate(works, settings, 2000)
   expect outcomes[0] is :settled(_) and outcomes[15] is :overloaded
-  for lane, ended in outcomes { expect_plain_outcome(samples.works(), settings[lane], ended) }
+  expect outcomes == settings.map(setting => works.circulate(setting, 2000))
 }
 
-test "a lane's outcome doesn't depend on its neighbors, to the last bit" (
+test "a lane ends as its setting does alone, to the last bit" (
   variation: Variation,
   choices: [(u8, u8); 16],
   spare_lanes: u8,
   max_passes: u8,
 ) {
-  plant = variation.plant()
+  varied = Circuit.new(variation.plant())
   settings = choices[Int(spare_lanes) % lane_count..].map(setting_of)
-  for lane, ended in Circuit.new(plant).circulate(settings, max_passes) {
-    expect ended == run_alone(plant, settings[lane], max_passes)
+  for lane, ended in circulate(varied, settings, max_passes) {
+    expect ended == varied.circulate(settings[lane], max_passes)
   }
-}
-
-test "no class coarser than the clinker ever holds anything" (variation: Variation, start: u8) {
-  coarsest = Int(start) % 7
-  clinker = List.filled_by(7, i => if i == coarsest { 1.0 } else { 0.0 })
-  ended = run_alone(Plant { ..variation.plant(), clinker }, setting(20.0, 500.0))
-  :settled(steady) = ended else panic("a light feed should settle")
-  expect steady.splits[..coarsest].all(split => split == Split { product: 0.0, rejects: 0.0 })
-  expect steady.splits[coarsest..].all(split => split.product >= 0.0 and split.rejects >= 0.0)
-  expect steady.splits[coarsest].product <= 20.0
-}
-
-test "a setting that runs out of passes is unresolved" {
-  expect run_alone(samples.works(), setting(100.0, 1000.0), each(0, 1, 5)) is :unresolved
-}
-
-test "a feed above the mill's capacity overloads it on the first pass" {
-  expect run_alone(samples.works(), setting(401.0, 1.0), 1) is :overloaded
-}
-
-test "grains that never break and never leave choke the mill in the end" {
-  var plant = samples.works()
-  plant.rates[0] = 0.0
-  expect run_alone(plant, setting(1.0, 1000.0), 100) is :unresolved
-  expect run_alone(plant, setting(1.0, 1000.0)) is :overloaded
 }

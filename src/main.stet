@@ -5,11 +5,11 @@
 import cli
 import io
 import system
+import ./circuit { Circuit }
 import ./fit
 import ./fit_report { Checked }
 import ./grid { Grid, Range }
 import ./lab { Lab }
-import ./lanes { Circuit }
 import ./replay { replay }
 import ./report
 import ./sweep { Job }

@@ -1,6 +1,6 @@
 // Judges a fit, by circulating the fitted plant as each survey was run and comparing the samples.
+import ./circuit { Circuit }
 import ./lab { Passing, Survey }
-import ./lanes { Circuit }
 import ./outcome { Stream }
 import ./plant { Plant, Setting }
 import ./sieves
@@ -20,7 +20,7 @@ pub fn replay(plant: Plant, survey: Survey, max_passes: Int) -> Replay? {
   }
 
   setting = Setting { feed_tph: survey.feed_tph, speed_rpm: survey.speed_rpm }
-  :settled(steady) = Circuit.new(as_surveyed).circulate([setting], max_passes)[0] else return none
+  :settled(steady) = Circuit.new(as_surveyed).circulate(setting, max_passes) else return none
 
   var worst_miss = 0.0
   for stream in Stream.all {

@@ -43,6 +43,11 @@ pub fn Variation.plant(self) -> Plant {
   }
 }
 
+// From a trickle to more than the mill can take, and from a slow rotor to a very fast one.
+pub fn setting_of(choice: (u8, u8)) -> Setting {
+  Setting { feed_tph: 10.0 + 1.6 * F64(choice.0), speed_rpm: 300.0 + 8.0 * F64(choice.1) }
+}
+
 pub fn grid_of(feeds: Str, speeds: Str) -> Grid {
   (some(feed_range), some(speed_range)) =
     (Range.read(feeds), Range.read(speeds)) else panic("those are ranges")

@@ -2,8 +2,9 @@
 //
 // Only a verdict of one byte is kept for each setting. The few whose flows are wanted are
 // circulated again, which gives the same flows to the last bit.
+import ./circuit { Circuit }
 import ./grid { Grid, Point, is_preferred }
-import ./lanes { Circuit, lane_count }
+import ./lanes { lane_count }
 import ./outcome { Outcome, Steady }
 import ./targets { Target, Verdict, judge, meets_every_target }
 
@@ -16,7 +17,7 @@ pub fn run(take job: Job) -> Sweep {
   var verdicts = List.filled(job.grid.size, Verdict.unresolved)
   verdicts.parallel_chunks(lane_count, (first, edit batch) => {
     settings = List.filled_by(batch.size, lane => job.grid.point(first + lane).setting())
-    for lane, ended in job.circuit.circulate(settings, job.max_passes) {
+    for lane, ended in lanes.circulate(job.circuit, settings, job.max_passes) {
       batch[lane] = judge(ended, job.targets)
     }
   })
@@ -25,7 +26,7 @@ pub fn run(take job: Job) -> Sweep {
 }
 
 pub fn Job.outcome_at(self, point: Point) -> Outcome {
-  @circuit.circulate([point.setting()], @max_passes)[0]
+  @circuit.circulate(point.setting(), @max_passes)
 }
 
 // The settled count includes those that are on target.
