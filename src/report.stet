@@ -25,12 +25,12 @@ pub fn tally(counts: Counts, tried: Int) -> Text {
 pub fn cautions(swept: Sweep, best: Pick) -> Text {
   var lines = ""
   columns = swept.job.grid.speeds.size()
-  higher_feeds = swept.verdicts[..best.index - best.index % columns]
-  if higher_feeds.is_empty() and swept.job.grid.feeds.size() > 1 {
+  start_of_row = best.index - best.index % columns
+  if start_of_row == 0 and swept.job.grid.feeds.size() > 1 {
     lines.add("Caution: that's the highest feed rate tried, so a higher one may work too.\n")
   }
 
-  if higher_feeds.has(:unresolved) {
+  if swept.verdicts.has_before(:unresolved, start_of_row) {
     lines.add("Caution: a higher feed rate is unresolved, and may work with more --max-passes.\n")
   }
 

@@ -4,6 +4,8 @@ import ./lab { Lab, Passing, Survey }
 import ./plain
 import ./plant { Plant, Setting }
 import ./separator { Separator }
+import ./targets { Verdict }
+import ./verdicts { Verdicts }
 
 // A plant that makes ordinary cement at about 100 t/h and 1,000 rpm.
 pub fn works() -> Plant {
@@ -52,6 +54,12 @@ pub fn grid_of(feeds: Str, speeds: Str) -> Grid {
   (some(feed_range), some(speed_range)) =
     (Range.read(feeds), Range.read(speeds)) else panic("those are ranges")
   Grid.new(feed_range, speed_range) else panic("it's small")
+}
+
+pub fn verdicts_of(all: [Verdict]) -> Verdicts {
+  var packed = Verdicts.new()
+  for verdict in all { packed.add(verdict, 1) }
+  packed
 }
 
 fn sieve_results(flows: [F64], places: Int) -> Passing {

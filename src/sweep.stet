@@ -1,26 +1,38 @@
 // Tries every setting of a grid, on all cores, and picks the best.
 //
-// Only a verdict of one byte is kept for each setting. The few whose flows are wanted are
+// Only a verdict is kept for each setting. The few whose flows are wanted are
 // circulated again, which gives the same flows to the last bit.
+import parallel
 import ./circuit { Circuit }
 import ./grid { Grid, Point, is_preferred }
 import ./lanes { lane_count }
 import ./outcome { Outcome, Steady }
 import ./targets { Target, Verdict, judge, meets_every_target }
+import ./verdicts { Verdicts, start_of }
+
+// How many pieces the work is cut into, so that the cores finish at about the same time.
+const parts = 1024
 
 pub data Job { circuit: Circuit, grid: Grid, targets: List<Target>, max_passes: Int }
 
-pub type Sweep { pub readonly job: Job, pub readonly verdicts: List<Verdict> }
-  claim @verdicts.size == @job.grid.size
+pub type Sweep { pub readonly job: Job, pub readonly verdicts: Verdicts }
+  tested claim @verdicts.size() == @job.grid.size
 
 pub fn run(take job: Job) -> Sweep {
-  var verdicts = List.filled(job.grid.size, Verdict.unresolved)
-  verdicts.parallel_chunks(lane_count, (first, edit batch) => {
-    settings = List.filled_by(batch.size, lane => job.grid.point(first + lane).setting())
-    for lane, ended in lanes.circulate(job.circuit, settings, job.max_passes) {
-      batch[lane] = judge(ended, job.targets)
-    }
-  })
+  verdicts = parallel.fold(
+    job.grid.size.ceil_div(lane_count),
+    parts,
+    Verdicts.new(),
+    (edit found, batch) => {
+      first = batch * lane_count
+      size = min(lane_count, job.grid.size - first)
+      settings = List.filled_by(size, lane => job.grid.point(first + lane).setting())
+      for ended in lanes.circulate(job.circuit, settings, job.max_passes) {
+        found.add(judge(ended, job.targets), 1)
+      }
+    },
+    (edit found, take later) => found.append(later),
+  )
 
   Sweep { job, verdicts }
 }
@@ -33,22 +45,24 @@ pub fn Job.outcome_at(self, point: Point) -> Outcome {
 pub data Counts { settled: Int = 0, overloaded: Int = 0, unresolved: Int = 0, on_target: Int = 0 }
 
 pub fn Sweep.counts(self) -> Counts {
-  claim result.settled + result.overloaded + result.unresolved == @job.grid.size
-  claim result.settled == @verdicts.count(verdict => verdict is :on_target | :off_target)
-  claim result.overloaded == @verdicts.count(verdict => verdict is :overloaded)
-  claim result.unresolved == @verdicts.count(verdict => verdict is :unresolved)
-  claim result.on_target == @verdicts.count(verdict => verdict is :on_target)
+  tested claim result.settled + result.overloaded + result.unresolved == @job.grid.size
+  tested claim result.settled
+    == @verdicts.list().count(verdict => verdict is :on_target | :off_target)
+  tested claim result.overloaded == @verdicts.list().count(verdict => verdict is :overloaded)
+  tested claim result.unresolved == @verdicts.list().count(verdict => verdict is :unresolved)
+  tested claim result.on_target == @verdicts.list().count(verdict => verdict is :on_target)
 
   var counts = Counts {}
-  for verdict in @verdicts {
-    match verdict {
+  for i, run in @verdicts.runs {
+    count = run.end - start_of(@verdicts.runs, i)
+    match run.verdict {
       :on_target => {
-        counts.settled += 1
-        counts.on_target += 1
+        counts.settled += count
+        counts.on_target += count
       }
-      :off_target => counts.settled += 1
-      :overloaded => counts.overloaded += 1
-      :unresolved => counts.unresolved += 1
+      :off_target => counts.settled += count
+      :overloaded => counts.overloaded += count
+      :unresolved => counts.unresolved += count
     }
   }
 
@@ -62,28 +76,31 @@ pub fn Sweep.best(self, limit: Int) -> List<Pick> {
   require limit >= 1
 
   // Each one has settled, and meets every target.
-  claim every pick in result {
-    pick.index < @verdicts.size
-      and @verdicts[pick.index] is :on_target
+  tested claim every pick in result {
+    pick.index < @verdicts.size()
+      and @verdicts.list()[pick.index] is :on_target
       and pick.point == @job.grid.point(pick.index)
       and meets_every_target(pick.steady, @job.targets)
   }
 
   // As many as possible are listed, in order.
-  claim result.size == min(limit, @verdicts.count(verdict => verdict is :on_target))
-  claim every rank in 1..result.size { result[rank - 1].index < result[rank].index }
+  tested claim result.size == min(limit, @verdicts.list().count(verdict => verdict is :on_target))
+  tested claim every rank in 1..result.size { result[rank - 1].index < result[rank].index }
 
   // None that's on target has more output than the first, or the same output at a lower speed.
-  claim every index, verdict in @verdicts {
+  tested claim every index, verdict in @verdicts.list() {
     if verdict is :on_target {
       result.size > 0 and not is_preferred(@job.grid.point(index), result[0].point)
     }
   }
 
   var picks = List<Pick>()
-  for index, verdict in @verdicts {
-    if picks.size == limit { break }
-    if verdict is :on_target { picks.push(@pick(index)) }
+  for i, run in @verdicts.runs {
+    if run.verdict is not :on_target { continue }
+    for index in start_of(@verdicts.runs, i)..run.end {
+      if picks.size == limit { return picks }
+      picks.push(@pick(index))
+    }
   }
 
   picks

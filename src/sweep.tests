@@ -33,7 +33,7 @@ test "it finds what a search with the plain model finds" {
   }
 
   expect expected.has(each(Verdict.on_target, :off_target, :overloaded))
-  expect swept.verdicts == expected
+  expect swept.verdicts.list() == expected
   expect swept.best(1000).map(pick => pick.point.setting()) == on_target
   expect swept.best(3).map(pick => pick.point.setting()) == on_target[..3]
 }
@@ -47,7 +47,7 @@ test "each setting gets its own verdict, and is counted once, whatever the grid'
   (feeds, speeds) = (Int(rows % 6) + 1, Int(columns % 9) + 1)
   grid = grid_of("40:{40 * feeds}:40", "300:{300 * speeds}:300")
   swept = sweep_of(variation.plant(), grid, max_passes)
-  for index, verdict in swept.verdicts {
+  for index, verdict in swept.verdicts.list() {
     expect verdict == judge(swept.job.outcome_at(grid.point(index)), cement)
   }
 

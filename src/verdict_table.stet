@@ -2,6 +2,7 @@
 import unicode
 import ./grid { Grid, Range, as_text }
 import ./targets { Verdict }
+import ./verdicts { Verdicts, start_of }
 
 table Column | verdict: Verdict | title: Str {
   on_target  | :on_target       | "on target"
@@ -11,31 +12,45 @@ table Column | verdict: Verdict | title: Str {
 }
 
 // The cells have ranges of speeds, and neighboring feed rates that fare alike share a row.
-pub fn format(grid: Grid, verdicts: [Verdict]) -> Text {
-  require verdicts.size == grid.size
+pub fn format(grid: Grid, verdicts: Verdicts) -> Text {
+  require verdicts.size() == grid.size
 
-  columns = grid.speeds.size()
   var rows: List<List<Text>> = [["feed t/h"] + Column.all.map(column => "{column.title}")]
   var first = 0
-  for row in 0..grid.feeds.size() {
-    end = (row + 1) * columns
-    own = verdicts[end - columns..end]
-    if end < verdicts.size and verdicts[end..end + columns] == own { continue }
-
-    feeds = span(grid.feed_of_row(row), grid.feed_of_row(first))
+  while first < grid.feeds.size() {
+    own = row_of(grid, verdicts, first)
+    end = end_of_rows_like(own, grid, verdicts, first)
+    feeds = span(grid.feed_of_row(end - 1), grid.feed_of_row(first))
     rows.push([feeds] + Column.all.map(column => speeds_with(column.verdict, grid.speeds, own)))
-    first = row + 1
+    first = end
   }
 
   unicode.format_table(rows, [])
 }
 
-fn speeds_with(wanted: Verdict, speeds: Range, row: [Verdict]) -> Text {
-  var spans = List<Text>(), first = 0
-  for column, verdict in row {
-    if row.get(column + 1) == verdict { continue }
-    if verdict == wanted { spans.push(span(speeds.at(first), speeds.at(column))) }
-    first = column + 1
+fn row_of(grid: Grid, verdicts: Verdicts, row: Int) -> Verdicts {
+  columns = grid.speeds.size()
+  verdicts.part(row * columns, (row + 1) * columns)
+}
+
+// Returns the first row after this one that differs from it, or else the number of rows.
+fn end_of_rows_like(own: Verdicts, grid: Grid, verdicts: Verdicts, row: Int) -> Int {
+  columns = grid.speeds.size()
+  if own.runs.size == 1 {
+    return verdicts.runs[verdicts.find_run(row * columns)].end / columns
+  }
+
+  var end = row + 1
+  while end < grid.feeds.size() and row_of(grid, verdicts, end) == own { end += 1 }
+  end
+}
+
+fn speeds_with(wanted: Verdict, speeds: Range, row: Verdicts) -> Text {
+  var spans = List<Text>()
+  for i, run in row.runs {
+    if run.verdict == wanted {
+      spans.push(span(speeds.at(start_of(row.runs, i)), speeds.at(run.end - 1)))
+    }
   }
 
   if spans.is_empty() { "-" } else { spans.join(",") }

@@ -1,12 +1,22 @@
-import ./samples { grid_of }
+import ./samples { grid_of, verdicts_of }
 
 test "it joins runs of speeds, and feed rates that fare alike" {
   choked: List<Verdict> = [:off_target, :overloaded, :overloaded, :overloaded]
   mixed: List<Verdict> = [:off_target, :on_target, :unresolved, :off_target]
-  expect format(grid_of("99.5:100.5:0.5", "700:1000:100"), choked + choked + mixed).lines() == [
+  all = verdicts_of(choked + choked + mixed)
+  expect format(grid_of("99.5:100.5:0.5", "700:1000:100"), all).lines() == [
     "feed t/h   on target  off target  overloaded  unresolved",
     "100-100.5  -          700         800-1000    -",
     "99.5       800        700,1000    -           900",
+  ]
+}
+
+test "a run that covers whole rows joins just those" {
+  all = verdicts_of(List.filled(7, Verdict.overloaded) + List.filled(5, Verdict.on_target))
+  expect format(grid_of("1:6:1", "1:2:1"), all).lines()[1..] == [
+    "4-6       -          -           1-2         -",
+    "3         2          -           1           -",
+    "1-2       1-2        -           -           -",
   ]
 }
 
@@ -29,7 +39,7 @@ test "read back, the table has each setting exactly once, under its own verdict"
 ) {
   verdicts = choices.flat_map(choice => copy patterns[Int(choice % 3)][..])
   var seen = List.filled(30, 0)
-  for line in format(grid_of("1:6:1", "1:5:1"), verdicts).lines()[1..] {
+  for line in format(grid_of("1:6:1", "1:5:1"), verdicts_of(verdicts)).lines()[1..] {
     cells = line.words().list()
     for feed in numbers_in(cells[0]) {
       for column, verdict in [Verdict.on_target, :off_target, :overloaded, :unresolved] {
