@@ -1,23 +1,87 @@
-import ./samples { Variation, setting_of }
+import ./plant { Plant, Setting }
+import ./rows { lane_count }
+import ./samples { Variation, cement, setting_of }
+import ./targets { Verdict, judge }
 
-test "lanes that settle and lanes that choke share a batch" {
-  works = Circuit.new(samples.works())
-  settings =
-    List.filled_by(lane_count, k => Setting { feed_tph: 40.0 + 10.0 * F64(k), speed_rpm: 1200.0 })
-  outcomes = circulate(works, settings, 2000)
-  expect outcomes[0] is :settled(_) and outcomes[15] is :overloaded
-  expect outcomes == settings.map(setting => works.circulate(setting, 2000))
+// Expects each lane to end as its setting does alone, and returns the verdicts. The settings repeat
+// across the lanes.
+fn verdicts_of(
+  plant: Plant,
+  settings: [Setting],
+  wanted: [Target] = cement,
+  max_passes: Int = 2000,
+) -> List<Verdict> {
+  whole = Circuit.new(plant)
+  feeds = Feeds.new(lane => settings[lane % settings.size].feed_tph)
+  separators = Separators.new(whole, settings.map(setting => setting.speed_rpm))
+  var batch = Lanes.new(whole)
+  found = batch.circulate(whole, feeds, separators, wanted, max_passes)
+
+  alone = settings.map(setting => judge(whole.circulate(setting, max_passes), wanted))
+  for lane in 0..lane_count { expect found.at(lane) == alone[lane % settings.size] }
+  alone
 }
 
-test "a lane ends as its setting does alone, to the last bit" (
+test "lanes that settle and lanes that choke share a batch" {
+  settings =
+    List.filled_by(lane_count, k => Setting { feed_tph: 40.0 + 1.5 * F64(k), speed_rpm: 1200.0 })
+  expect verdicts_of(samples.works(), settings)
+    .has(each(Verdict.on_target, :off_target, :overloaded))
+}
+
+test "a lane's verdict doesn't depend on its neighbors" (
   variation: Variation,
-  choices: [(u8, u8); 16],
-  spare_lanes: u8,
+  choices: [(u8, u8); 19],
   max_passes: u8,
 ) {
-  varied = Circuit.new(variation.plant())
-  settings = choices[Int(spare_lanes) % lane_count..].map(setting_of)
-  for lane, ended in circulate(varied, settings, max_passes) {
-    expect ended == varied.circulate(settings[lane], max_passes)
+  _ = verdicts_of(variation.plant(), choices.map(setting_of), max_passes: max_passes)
+}
+
+// A limit that's exactly the plain version's result is missed if a lane is off by one bit.
+test "a lane has the same product and load as its setting alone, to the last bit" (
+  variation: Variation,
+  choice: (u8, u8),
+  at: u8,
+) {
+  plant = variation.plant()
+  setting = Setting { ..setting_of(choice), feed_tph: 10.0 + 0.3 * F64(choice.0) }
+  :settled(steady) = Circuit.new(plant).circulate(setting, 2000) else return
+
+  sieve = Int(at) % plant.sieves.size
+  passing = steady.passing(:product, sieve)
+  exact: List<Target> = [Target { sieve, min_passing: passing, max_passing: passing }]
+  expect verdicts_of(plant, [setting], exact) == [:on_target]
+
+  load = steady.load_tph()
+  _ = verdicts_of(Plant { ..plant, capacity_tph: load }, [setting])
+  expect verdicts_of(Plant { ..plant, capacity_tph: load * (1.0 - 1e-15) }, [setting])
+    == [:overloaded]
+}
+
+test "a lane runs out of passes just when its setting does alone" {
+  settings = List.filled_by(32, k => Setting { feed_tph: 5.0 + 6.0 * F64(k), speed_rpm: 900.0 })
+  _ = verdicts_of(samples.works(), settings, max_passes: each(0, 1, 2, 3, 10, 11, 20, 21))
+}
+
+test "flows that stop changing without balancing are unresolved" {
+  var plant = samples.works()
+  plant.separator.bypass = 0.9995
+  plant.capacity_tph = 1e9
+  settings = List.filled_by(4, k => Setting { feed_tph: 0.1 + 0.1 * F64(k), speed_rpm: 900.0 })
+  expect verdicts_of(plant, settings, max_passes: 1_000_000).has(:unresolved)
+}
+
+test "a plant with absurd numbers ends in the lanes as it does alone" {
+  var plant = samples.works()
+  absurd = each(0.0, 5e-324, 1e-40, 1e38, 1e300, F64.infinity(), F64.nan())
+  match each(0..5) {
+    0 => plant.mill_kw = absurd
+    1 => plant.capacity_tph = absurd
+    2 => plant.rates[0] = absurd
+    3 => plant.rates[5] = absurd
+    else => plant.separator.cut_um = absurd
   }
+
+  settings = [0.001, 90.0, 9e15].map(feed_tph => Setting { feed_tph, speed_rpm: 900.0 })
+  _ = verdicts_of(plant, settings, max_passes: 50)
 }

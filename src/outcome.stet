@@ -1,7 +1,7 @@
 // How a setting ends.
 
 // How far the product may be from the feed, as a share of the feed.
-const mass_tolerance = 1e-4
+pub const mass_tolerance = 1e-4
 
 pub type Outcome =
   | settled(Steady)

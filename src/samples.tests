@@ -4,7 +4,7 @@ import ./lab { Lab, Passing, Survey }
 import ./plain
 import ./plant { Plant, Setting }
 import ./separator { Separator }
-import ./targets { Verdict }
+import ./targets { Target, Verdict }
 import ./verdicts { Verdicts }
 
 // A plant that makes ordinary cement at about 100 t/h and 1,000 rpm.
@@ -24,6 +24,12 @@ pub fn works() -> Plant {
     },
   }
 }
+
+// At least 90% has to pass 45 microns, and at most 40% may pass 8.
+pub const cement: List<Target> = [
+  Target { sieve: 4, min_passing: 90.0 },
+  Target { sieve: 6, max_passing: 40.0 },
+]
 
 type Knob = Int where 0 <= it <= 15
 

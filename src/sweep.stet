@@ -5,8 +5,9 @@
 import parallel
 import ./circuit { Circuit }
 import ./grid { Grid, Point, is_preferred }
-import ./lanes { lane_count }
+import ./lanes { Feeds, Lanes, Separators }
 import ./outcome { Outcome, Steady }
+import ./rows { lane_count }
 import ./targets { Target, Verdict, judge, meets_every_target }
 import ./verdicts { Verdicts, start_of }
 
@@ -27,9 +28,11 @@ pub fn run(take job: Job) -> Sweep {
       first = batch * lane_count
       size = min(lane_count, job.grid.size - first)
       settings = List.filled_by(size, lane => job.grid.point(first + lane).setting())
-      for ended in lanes.circulate(job.circuit, settings, job.max_passes) {
-        found.add(judge(ended, job.targets), 1)
-      }
+      feeds = Feeds.new(lane => settings[lane % size].feed_tph)
+      separators = Separators.new(job.circuit, settings.map(setting => setting.speed_rpm))
+      var flows = Lanes.new(job.circuit)
+      ended = flows.circulate(job.circuit, feeds, separators, job.targets, job.max_passes)
+      for lane in 0..size { found.add(ended.at(lane), 1) }
     },
     (edit found, take later) => found.append(later),
   )

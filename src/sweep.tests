@@ -1,12 +1,6 @@
 import ./plain
 import ./plant { Plant, Setting }
-import ./samples { Variation, grid_of }
-
-// At least 90% has to pass 45 microns, and at most 40% may pass 8.
-const cement: List<Target> = [
-  Target { sieve: 4, min_passing: 90.0 },
-  Target { sieve: 6, max_passing: 40.0 },
-]
+import ./samples { Variation, cement, grid_of }
 
 fn sweep_of(plant: Plant, grid: Grid, max_passes: Int = 2000) -> Sweep {
   run(Job { circuit: Circuit.new(plant), grid, targets: cement, max_passes })
