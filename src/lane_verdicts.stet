@@ -5,7 +5,7 @@
 import masks { bitmask_x16 }
 import cpu/simd512
 import ./outcome { mass_tolerance }
-import ./rows { Block, RowIndex, WideRow, lane_count, row_count, row_size, wide_row_of }
+import ./rows { Block, RowIndex, WideRow, every_lane, lane_count, row_count, row_size, wide_row_of }
 import ./targets { Target, Verdict }
 
 // Each has a bit for each lane of a row. A lane that's in none of them is unresolved.
@@ -21,6 +21,17 @@ pub fn LaneVerdicts.at(self, lane: Int) -> Verdict {
   if (row.on_target & bit) != 0 { return :on_target }
   if (row.off_target & bit) != 0 { return :off_target }
   if (row.overloaded & bit) != 0 { :overloaded } else { :unresolved }
+}
+
+pub fn LaneVerdicts.all_are(self, verdict: Verdict) -> Bool {
+  alike = match verdict {
+    :on_target => RowVerdicts { on_target: every_lane }
+    :off_target => RowVerdicts { off_target: every_lane }
+    :overloaded => RowVerdicts { overloaded: every_lane }
+    :unresolved => RowVerdicts {}
+  }
+
+  @rows.all(row => row == alike)
 }
 
 // Gives the chosen lanes the verdicts that were found.

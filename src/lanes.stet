@@ -77,7 +77,7 @@ pub simd fn Lanes.circulate(
 
   // A lane is judged on the pass that ends it. It goes on circulating until the others have ended,
   // but nothing looks at it again, so its neighbors can't affect its verdict.
-  var verdicts = LaneVerdicts {}, running = [u16(0xffff); row_count]
+  var verdicts = LaneVerdicts {}, running = [rows.every_lane; row_count]
   for _ in 0..max_passes {
     @make_pass(circuit.classes, feeds.rounded, separators.shares)
 

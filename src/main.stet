@@ -9,10 +9,11 @@ import ./circuit { Circuit }
 import ./fit
 import ./fit_report { Checked }
 import ./grid { Grid, Range }
+import ./job { Job }
 import ./lab { Lab }
 import ./replay { replay }
 import ./report
-import ./sweep { Job }
+import ./sweep
 import ./verdict_table
 
 const program = "cement-mill"

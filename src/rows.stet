@@ -10,6 +10,9 @@ pub type Row = [F32; row_size]
 pub type WideRow = [F64; row_size]
 pub type Block = [Row; row_count]
 
+// A mask with a bit for each lane of a row.
+pub const every_lane: u16 = 0xffff
+
 pub const zero_row: Row = [0.0; row_size]
 pub const zero_block: Block = [zero_row; row_count]
 

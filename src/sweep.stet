@@ -2,46 +2,19 @@
 //
 // Only a verdict is kept for each setting. The few whose flows are wanted are
 // circulated again, which gives the same flows to the last bit.
-import parallel
-import ./circuit { Circuit }
-import ./grid { Grid, Point, is_preferred }
-import ./lanes { Feeds, Lanes, Separators }
-import ./outcome { Outcome, Steady }
-import ./rows { lane_count }
-import ./targets { Target, Verdict, judge, meets_every_target }
+import ./grid { Point, is_preferred }
+import ./job { Job }
+import ./outcome { Steady }
+import ./targets { judge, meets_every_target }
+import ./tiles
 import ./verdicts { Verdicts, start_of }
-
-// How many pieces the work is cut into, so that the cores finish at about the same time.
-const parts = 1024
-
-pub data Job { circuit: Circuit, grid: Grid, targets: List<Target>, max_passes: Int }
 
 pub type Sweep { pub readonly job: Job, pub readonly verdicts: Verdicts }
   tested claim @verdicts.size() == @job.grid.size
 
 pub fn run(take job: Job) -> Sweep {
-  verdicts = parallel.fold(
-    job.grid.size.ceil_div(lane_count),
-    parts,
-    Verdicts.new(),
-    (edit found, batch) => {
-      first = batch * lane_count
-      size = min(lane_count, job.grid.size - first)
-      settings = List.filled_by(size, lane => job.grid.point(first + lane).setting())
-      feeds = Feeds.new(lane => settings[lane % size].feed_tph)
-      separators = Separators.new(job.circuit, settings.map(setting => setting.speed_rpm))
-      var flows = Lanes.new(job.circuit)
-      ended = flows.circulate(job.circuit, feeds, separators, job.targets, job.max_passes)
-      for lane in 0..size { found.add(ended.at(lane), 1) }
-    },
-    (edit found, take later) => found.append(later),
-  )
-
+  verdicts = tiles.try_grid(job)
   Sweep { job, verdicts }
-}
-
-pub fn Job.outcome_at(self, point: Point) -> Outcome {
-  @circuit.circulate(point.setting(), @max_passes)
 }
 
 // The settled count includes those that are on target.

@@ -1,6 +1,9 @@
+import ./circuit { Circuit }
+import ./grid { Grid }
 import ./plain
 import ./plant { Plant, Setting }
 import ./samples { Variation, cement, grid_of }
+import ./targets { Verdict }
 
 fn sweep_of(plant: Plant, grid: Grid, max_passes: Int = 2000) -> Sweep {
   run(Job { circuit: Circuit.new(plant), grid, targets: cement, max_passes })

@@ -1,0 +1,48 @@
+import ./circuit { Circuit }
+import ./samples { Variation, cement, grid_of }
+import ./targets { Verdict, judge }
+
+fn job_of(feeds: Str, speeds: Str) -> Job {
+  works = Circuit.new(samples.works())
+  Job { circuit: works, grid: grid_of(feeds, speeds), targets: cement, max_passes: 2000 }
+}
+
+fn one_by_one(job: Job) -> List<Verdict> {
+  List.filled_by(job.grid.size, i => judge(job.outcome_at(job.grid.point(i)), job.targets))
+}
+
+test "each setting gets its own verdict, whatever the patches' shape" {
+  job = job_of("60:240:10", "600:1800:150")
+  patch = each(patch_shapes())
+  tile = Shape { height: 2 * patch.height, width: 2 * patch.width }
+  expect try_in_tiles(job, patch, tile).list() == one_by_one(job)
+}
+
+test "tiles that end alike throughout join up with those that don't" {
+  job = job_of("40:400:10", "600:1800:20")
+  found = try_in_tiles(job, Shape { height: 8, width: 16 }, Shape { height: 16, width: 32 })
+  expect found.list() == one_by_one(job)
+  expect found.list().has(each(Verdict.on_target, :off_target, :overloaded))
+}
+
+test "a generated grid gets the verdicts of its settings alone" (
+  variation: Variation,
+  feeds: (u8, u8),
+  speeds: (u8, u8),
+  max_passes: u8,
+) {
+  grid = grid_of(
+    "50:{50 + Int(feeds.0)}:{Int(feeds.1) + 12}",
+    "400:{400 + 8 * Int(speeds.0)}:{Int(speeds.1) + 60}",
+  )
+
+  job = Job { circuit: Circuit.new(variation.plant()), grid, targets: cement, max_passes }
+  expect try_grid(job).list() == one_by_one(job)
+}
+
+test "a patch lies along the grid's longer or finer side" {
+  expect patch_shape(grid_of("95", "600:1600:0.1")) == Shape { height: 1, width: 128 }
+  expect patch_shape(grid_of("60:160:0.01", "1000")) == Shape { height: 128, width: 1 }
+  expect patch_shape(grid_of("60:160:0.5", "600:1600:0.001")) == Shape { height: 1, width: 128 }
+  expect patch_shape(grid_of("60:160:0.01", "600:1600:0.1")).height is 8 | 16
+}
