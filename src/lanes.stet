@@ -1,12 +1,9 @@
 // Circulates powder until it settles, for a batch of settings at once, one in each SIMD lane.
 //
-// Each lane rounds every step just as circuit.stet does, so it ends exactly as its setting would
-// alone. Only the order of the work differs. A pass takes every class through one section of the
-// mill before it starts on the next, which leaves enough registers for the falling fragments of a
-// whole block of lanes.
+// Each lane ends exactly as circuit.stet says that its setting does alone.
 import masks { bitmask_x16 }
-import cpu/simd512
 import ./circuit { Circuit, Class, still_tolerance }
+import ./lane_mill
 import ./lane_verdicts { LaneVerdicts, judge_row }
 import ./mill { sections }
 import ./rows {
@@ -47,9 +44,7 @@ pub simd fn Separators.new(circuit: Circuit, speeds: [F64]) -> Separators {
   Separators { shares }
 }
 
-// The flows in each class, which can be used for one batch after another. While the mill grinds,
-// `rejects` holds what's between its sections, and `product` the share that survives a section.
-// That keeps a pass within the processor's fastest cache.
+// The flows in each class, which can be used for one batch after another.
 pub type Lanes {
   load: Block,
   returned: List<Block>,  // the rejects of the pass before
@@ -79,13 +74,16 @@ pub simd fn Lanes.circulate(
   // but nothing looks at it again, so its neighbors can't affect its verdict.
   var verdicts = LaneVerdicts {}, running = [rows.every_lane; row_count]
   for _ in 0..max_passes {
+    last_load = copy @load
     @make_pass(circuit.classes, feeds.rounded, separators.shares)
-
-    var any_running = u16(0)
     for r in 0..row_count {
-      overloaded = running[r] & bitmask_x16(k => @load[r][k] > F32(capacity_tph))
-      verdicts.rows[r].overloaded |= overloaded
+      overloaded = bitmask_x16(k => @load[r][k] > F32(capacity_tph))
+      calm = calm_lanes(last_load[r], @load[r], feeds.rounded[r], circuit.classes.size)
+      if (running[r] & (overloaded | calm)) == 0 { continue }
+
+      verdicts.rows[r].overloaded |= running[r] & overloaded
       running[r] &= ~overloaded
+      if (running[r] & calm) == 0 { continue }
 
       still = running[r] & @still_lanes(r, feeds.rounded[r])
       if still != 0 {
@@ -93,14 +91,32 @@ pub simd fn Lanes.circulate(
         verdicts.rows[r].add(found, still)
         running[r] &= ~still
       }
-
-      any_running |= running[r]
     }
 
-    if any_running == 0 { break }
+    if running == [0; row_count] { break }
   }
 
   verdicts
+}
+
+inline fn Lanes.make_pass(edit self, classes: [Class], feed: Block, shares: [Block]) {
+  swap(edit @returned, edit @rejects)
+  lane_mill.first_section(classes, feed, @load, @returned, edit @product, edit @rejects)
+  for _ in 1..sections - 1 { lane_mill.middle_section(classes, @product, edit @rejects) }
+  @load = lane_mill.last_section(classes, feed, shares, edit @product, edit @rejects)
+}
+
+// Returns the lanes whose load has changed so little that they may be still, which spares the rest
+// a look at every class. The load can't change by more than the classes do together, apart from
+// rounding. Each load is a sum with an addition for each class, and no flow is negative, so each
+// addition is off by at most half an epsilon of the whole. One more epsilon covers this test's own
+// rounding, and the drift's.
+inline fn calm_lanes(before: Row, after: Row, feed: Row, class_count: Int) -> u16 {
+  rounding = F32(class_count + 1) * F32.epsilon()
+  bitmask_x16(k => {
+    larger = if before[k] > after[k] { before[k] } else { after[k] }
+    (after[k] - before[k]).abs() <= larger.mul_add(rounding, feed[k] * F32(still_tolerance))
+  })
 }
 
 inline fn Lanes.still_lanes(self, r: RowIndex, feed: Row) -> u16 {
@@ -110,64 +126,4 @@ inline fn Lanes.still_lanes(self, r: RowIndex, feed: Row) -> u16 {
   }
 
   bitmask_x16(k => drift[k] <= feed[k] * F32(still_tolerance))
-}
-
-simd fn Lanes.make_pass(edit self, classes: [Class], feed: Block, shares: [Block]) {
-  require shares.size == classes.size, @returned.size == classes.size
-  require @rejects.size == classes.size, @product.size == classes.size
-
-  simd512.enable()
-  swap(edit @returned, edit @rejects)
-  load = copy @load
-  var falling = Falling {}
-  for i, class in classes {
-    for r in 0..row_count {
-      inlet = row_of(k => feed[r][k].mul_add(class.clinker, @returned[i][r][k]))
-      survives = row_of(k => load[r][k] / (load[r][k] + class.halving_tph))
-      @product[i][r] = survives
-      @rejects[i][r] = falling.grind(class, r, inlet, survives)
-    }
-  }
-
-  for _ in 1..sections - 1 {
-    falling = Falling {}
-    for i, class in classes {
-      for r in 0..row_count {
-        @rejects[i][r] = falling.grind(class, r, @rejects[i][r], @product[i][r])
-      }
-    }
-  }
-
-  var next_load = feed
-  falling = Falling {}
-  for i, class in classes {
-    for r in 0..row_count {
-      discharge = falling.grind(class, r, @rejects[i][r], @product[i][r])
-      product = row_of(k => discharge[k] * shares[i][r][k])
-      rejects = row_of(k => discharge[k] - product[k])
-      for k in 0..row_size { next_load[r][k] += rejects[k] }
-      @product[i][r] = product
-      @rejects[i][r] = rejects
-    }
-  }
-
-  @load = next_load
-}
-
-// What has broken in one section of the mill, on its way down through the classes.
-data Falling { dust: Block = zero_block, chips: Block = zero_block }
-
-// Returns what leaves the section in the next class down.
-inline fn Falling.grind(edit self, class: Class, r: RowIndex, inlet: Row, survives: Row) -> Row {
-  var outlet = rows.zero_row
-  for k in 0..row_size {
-    with_dust = @dust[r][k].mul_add(class.dust_caught, inlet[k])
-    arriving = @chips[r][k].mul_add(class.chips_caught, with_dust)
-    outlet[k] = arriving * survives[k]
-    broken = arriving * (1.0 - survives[k])
-    @dust[r][k] = @dust[r][k].mul_add(class.dust_falls, broken)
-    @chips[r][k] = @chips[r][k].mul_add(class.chips_falls, broken)
-  }
-
-  outlet
 }

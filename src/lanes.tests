@@ -85,3 +85,25 @@ test "a plant with absurd numbers ends in the lanes as it does alone" {
   settings = [0.001, 90.0, 9e15].map(feed_tph => Setting { feed_tph, speed_rpm: 900.0 })
   _ = verdicts_of(plant, settings, max_passes: 50)
 }
+
+// The lanes only look for still flows once the load is calm, so that mustn't come a pass late.
+test "a lane settles on the very pass that its setting does alone" (
+  variation: Variation,
+  choice: (u8, u8),
+) {
+  plant = variation.plant()
+  setting = Setting { ..setting_of(choice), feed_tph: 10.0 + 0.3 * F64(choice.0) }
+  whole = Circuit.new(plant)
+  passes =
+    List.filled_by(512, n => n).partition_point(n => whole.circulate(setting, n) is :unresolved)
+  for max_passes in [passes - 1, passes] {
+    _ = verdicts_of(plant, [setting], max_passes: max_passes)
+  }
+}
+
+test "two sieves are enough, with no class between the top and the pan" {
+  plant = Plant { ..samples.works(), sieves: [200.0, 45.0], clinker: [0.9, 0.1], rates: [0.06] }
+  settings = List.filled_by(32, k => Setting { feed_tph: 10.0 + 8.0 * F64(k), speed_rpm: 700.0 })
+  found = verdicts_of(plant, settings, [Target { sieve: 1, min_passing: 90.0 }])
+  expect found.has(:on_target) and found.has(:overloaded)
+}
