@@ -76,16 +76,48 @@ pub simd fn last_section(
     edit coarse = rejects[i]
     for r in 0..row_count {
       discharge = falling.grind(place, class, r, coarse[r], fine[r])
-      fine[r] = row_of(k => discharge[k] * share[r][k])
-      coarse[r] = row_of(k => discharge[k] - fine[r][k])
-      for k in 0..row_size { load[r][k] += coarse[r][k] }
+      split(discharge, share[r], edit fine[r], edit coarse[r], edit load[r])
     }
   })
 
-  // Returning `load` itself would keep it in memory throughout the loop.
-  var next_load = zero_block
-  for r in 0..row_count { next_load[r] = row_of(k => load[r][k]) }
-  next_load
+  copy_of(load)
+}
+
+// Splits a discharge that's already been ground, and returns the load for the next pass.
+pub simd fn separate(
+  discharge: [Block],
+  feed: Block,
+  shares: [Block],
+  edit product: [Block],
+  edit rejects: [Block],
+) -> Block {
+  require shares.size == discharge.size
+  require product.size == discharge.size, rejects.size == discharge.size
+
+  simd512.enable()
+  var load = feed
+  for i, flow in discharge {
+    for r in 0..row_count {
+      split(flow[r], shares[i][r], edit product[i][r], edit rejects[i][r], edit load[r])
+    }
+  }
+
+  copy_of(load)
+}
+
+inline fn split(discharge: Row, share: Row, edit product: Row, edit rejects: Row, edit load: Row) {
+  fine = row_of(k => discharge[k] * share[k])
+  coarse = row_of(k => discharge[k] - fine[k])
+  for k in 0..row_size { load[k] += coarse[k] }
+  product = fine
+  rejects = coarse
+}
+
+// A running total that's returned as it is stays in memory, and not in registers.
+inline fn copy_of(block: Block) -> Block {
+  var copied = zero_block
+  for r in 0..row_count { copied[r] = row_of(k => block[r][k]) }
+  copied
 }
 
 // Nothing falls into the top class, and nothing breaks in the pan.

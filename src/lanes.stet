@@ -2,27 +2,15 @@
 //
 // Each lane ends exactly as circuit.stet says that its setting does alone.
 import masks { bitmask_x16 }
-import ./circuit { Circuit, Class, still_tolerance }
+import cpu/simd512
+import ./circuit { Circuit, still_tolerance }
 import ./lane_mill
-import ./lane_verdicts { LaneVerdicts, judge_row }
+import ./lane_verdicts { LaneVerdicts, RowVerdicts, judge_row }
 import ./mill { sections }
 import ./rows {
   Block, Row, RowIndex, WideRow, row_count, row_of, row_size, wide_row_of, zero_block,
 }
 import ./targets { Target }
-
-// Each lane's feed rate.
-pub type Feeds { exact: [WideRow; row_count], rounded: Block }
-
-pub fn Feeds.new(tph_of_lane: fn(Int) -> F64) -> Feeds {
-  var exact = [[0.0; row_size]; row_count], rounded = zero_block
-  for r in 0..row_count {
-    exact[r] = wide_row_of(k => tph_of_lane(r * row_size + k))
-    rounded[r] = row_of(k => F32(exact[r][k]))
-  }
-
-  Feeds { exact, rounded }
-}
 
 // The share of each class that each lane's separator sends to the product.
 pub type Separators { shares: List<Block> }
@@ -44,9 +32,12 @@ pub simd fn Separators.new(circuit: Circuit, speeds: [F64]) -> Separators {
   Separators { shares }
 }
 
-// The flows in each class, which can be used for one batch after another.
+// The lanes' feed rates and flows, which are used for one batch after another.
 pub type Lanes {
-  load: Block,
+  circuit: read Circuit,
+  exact_feed: [WideRow; row_count],
+  feed: Block,
+  first_discharge: List<Block>,
   returned: List<Block>,  // the rejects of the pass before
   rejects: List<Block>,
   product: List<Block>,
@@ -54,56 +45,82 @@ pub type Lanes {
 
 pub fn Lanes.new(circuit: Circuit) -> Lanes {
   empty = List.filled(circuit.classes.size, zero_block)
-  Lanes { load: zero_block, returned: empty, rejects: empty, product: empty }
+  Lanes {
+    circuit,
+    exact_feed: [[0.0; row_size]; row_count],
+    feed: zero_block,
+    first_discharge: empty,
+    returned: empty,
+    rejects: empty,
+    product: empty,
+  }
+}
+
+// Nothing has come back from the separator when the mill first grinds the feed. So that's done
+// here, once for all of the speeds.
+pub fn Lanes.set_feeds(edit self, tph_of_lane: fn(Int) -> F64) {
+  for r in 0..row_count {
+    @exact_feed[r] = wide_row_of(k => tph_of_lane(r * row_size + k))
+    @feed[r] = row_of(k => F32(@exact_feed[r][k]))
+  }
+
+  classes = @circuit.classes
+  @returned.fill(zero_block)
+  lane_mill.first_section(classes, @feed, @feed, @returned, edit @product, edit @first_discharge)
+  for _ in 1..sections {
+    lane_mill.middle_section(classes, @product, edit @first_discharge)
+  }
 }
 
 // Returns how each lane's setting ends.
 pub simd fn Lanes.circulate(
   edit self,
-  circuit: Circuit,
-  feeds: Feeds,
   separators: Separators,
   targets: [Target],
   max_passes: Int,
 ) -> LaneVerdicts {
-  capacity_tph = circuit.plant.capacity_tph
-  @load = feeds.rounded
-  @rejects.fill(zero_block)
+  simd512.enable()
+  capacity_tph = F32(@circuit.plant.capacity_tph)
 
   // A lane is judged on the pass that ends it. It goes on circulating until the others have ended,
   // but nothing looks at it again, so its neighbors can't affect its verdict.
-  var verdicts = LaneVerdicts {}, running = [rows.every_lane; row_count]
-  for _ in 0..max_passes {
-    last_load = copy @load
-    @make_pass(circuit.classes, feeds.rounded, separators.shares)
-    for r in 0..row_count {
-      overloaded = bitmask_x16(k => @load[r][k] > F32(capacity_tph))
-      calm = calm_lanes(last_load[r], @load[r], feeds.rounded[r], circuit.classes.size)
-      if (running[r] & (overloaded | calm)) == 0 { continue }
-
-      verdicts.rows[r].overloaded |= running[r] & overloaded
-      running[r] &= ~overloaded
-      if (running[r] & calm) == 0 { continue }
-
-      still = running[r] & @still_lanes(r, feeds.rounded[r])
-      if still != 0 {
-        found = judge_row(@product, @rejects, r, feeds.exact[r], capacity_tph, targets)
-        verdicts.rows[r].add(found, still)
-        running[r] &= ~still
-      }
+  var verdicts = LaneVerdicts {}, running = [rows.every_lane; row_count], load = @feed
+  for pass in 0..max_passes {
+    next_load = if pass == 0 {
+      lane_mill.separate(@first_discharge, @feed, separators.shares, edit @product, edit @rejects)
+    } else {
+      @make_pass(load, separators.shares)
     }
 
-    if running == [0; row_count] { break }
+    var any_running = u16(0)
+    for r in 0..row_count {
+      overloaded = running[r] & bitmask_x16(k => next_load[r][k] > capacity_tph)
+      calm = running[r] & calm_lanes(load[r], next_load[r], @feed[r], @rejects.size)
+      if (overloaded | calm) != 0 {
+        verdicts.rows[r].overloaded |= overloaded
+        running[r] &= ~overloaded
+        if calm != 0 {
+          running[r] &= ~@judge_still_lanes(r, running[r], pass, targets, edit verdicts.rows[r])
+        }
+      }
+
+      any_running |= running[r]
+    }
+
+    if any_running == 0 { break }
+    load = next_load
   }
 
   verdicts
 }
 
-inline fn Lanes.make_pass(edit self, classes: [Class], feed: Block, shares: [Block]) {
+// Returns the load for the next pass.
+inline fn Lanes.make_pass(edit self, load: Block, shares: [Block]) -> Block {
+  classes = @circuit.classes
   swap(edit @returned, edit @rejects)
-  lane_mill.first_section(classes, feed, @load, @returned, edit @product, edit @rejects)
+  lane_mill.first_section(classes, @feed, load, @returned, edit @product, edit @rejects)
   for _ in 1..sections - 1 { lane_mill.middle_section(classes, @product, edit @rejects) }
-  @load = lane_mill.last_section(classes, feed, shares, edit @product, edit @rejects)
+  lane_mill.last_section(classes, @feed, shares, edit @product, edit @rejects)
 }
 
 // Returns the lanes whose load has changed so little that they may be still, which spares the rest
@@ -119,11 +136,32 @@ inline fn calm_lanes(before: Row, after: Row, feed: Row, class_count: Int) -> u1
   })
 }
 
-inline fn Lanes.still_lanes(self, r: RowIndex, feed: Row) -> u16 {
+// Gives a verdict to each of a row's running lanes whose flows are still, and returns those lanes.
+simd fn Lanes.judge_still_lanes(
+  edit self,
+  r: RowIndex,
+  running: u16,
+  pass: Int,
+  targets: [Target],
+  edit verdicts: RowVerdicts,
+) -> u16 {
+  simd512.enable()
+
+  // The circuit starts empty, but only here does that have to be written down.
+  if pass == 0 {
+    for edit returned in @returned { returned[r] = rows.zero_row }
+  }
+
   var drift = rows.zero_row
   for i, rejects in @rejects {
     for k in 0..row_size { drift[k] += (rejects[r][k] - @returned[i][r][k]).abs() }
   }
 
-  bitmask_x16(k => drift[k] <= feed[k] * F32(still_tolerance))
+  still = running & bitmask_x16(k => drift[k] <= @feed[r][k] * F32(still_tolerance))
+  if still != 0 {
+    capacity_tph = @circuit.plant.capacity_tph
+    verdicts.add(judge_row(@product, @rejects, r, @exact_feed[r], capacity_tph, targets), still)
+  }
+
+  still
 }

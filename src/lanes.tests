@@ -12,10 +12,10 @@ fn verdicts_of(
   max_passes: Int = 2000,
 ) -> List<Verdict> {
   whole = Circuit.new(plant)
-  feeds = Feeds.new(lane => settings[lane % settings.size].feed_tph)
   separators = Separators.new(whole, settings.map(setting => setting.speed_rpm))
   var batch = Lanes.new(whole)
-  found = batch.circulate(whole, feeds, separators, wanted, max_passes)
+  batch.set_feeds(lane => settings[lane % settings.size].feed_tph)
+  found = batch.circulate(separators, wanted, max_passes)
 
   alone = settings.map(setting => judge(whole.circulate(setting, max_passes), wanted))
   for lane in 0..lane_count { expect found.at(lane) == alone[lane % settings.size] }
@@ -106,4 +106,17 @@ test "two sieves are enough, with no class between the top and the pan" {
   settings = List.filled_by(32, k => Setting { feed_tph: 10.0 + 8.0 * F64(k), speed_rpm: 700.0 })
   found = verdicts_of(plant, settings, [Target { sieve: 1, min_passing: 90.0 }])
   expect found.has(:on_target) and found.has(:overloaded)
+}
+
+test "a batch can settle on its first pass, whatever the last batch left behind" {
+  var plant = samples.works()
+  plant.separator.bypass = 0.0
+  whole = Circuit.new(plant)
+  var batch = Lanes.new(whole)
+  batch.set_feeds(_ => 90.0)
+  expect batch.circulate(Separators.new(whole, [1000.0]), [], 2000).all_are(:on_target)
+
+  // A rotor this slow sends nothing back.
+  expect whole.circulate(Setting { feed_tph: 90.0, speed_rpm: 0.001 }, 1) is :settled(_)
+  expect batch.circulate(Separators.new(whole, [0.001]), [], 1).all_are(:on_target)
 }

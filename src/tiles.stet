@@ -7,7 +7,7 @@ import parallel
 import ./grid { Grid, Range, as_float }
 import ./job { Job }
 import ./lane_verdicts { LaneVerdicts }
-import ./lanes { Feeds, Lanes, Separators }
+import ./lanes { Lanes, Separators }
 import ./rows { lane_count }
 import ./verdicts { Verdicts }
 
@@ -108,11 +108,8 @@ fn try_tile(job: Job, patch: Shape, band: Span, columns: Span) -> Verdicts {
   var found = Verdicts.new(), flows = Lanes.new(job.circuit)
   for top in band.start..band.end by patch.height {
     rates = List.filled_by(patch.height, k => as_float(job.grid.feed_of_row(band.nearest(top + k))))
-    feeds = Feeds.new(lane => rates[lane / patch.width])
-    patches = separators.map(at_speeds => {
-      flows.circulate(job.circuit, feeds, at_speeds, job.targets, job.max_passes)
-    })
-
+    flows.set_feeds(lane => rates[lane / patch.width])
+    patches = separators.map(at_speeds => flows.circulate(at_speeds, job.targets, job.max_passes))
     inside = Shape { height: min(patch.height, band.end - top), width: columns.size() }
     add_patches(edit found, patches, patch.width, inside)
   }
