@@ -68,6 +68,7 @@ pub simd fn last_section(
   require classes.size >= 2, shares.size == classes.size
   require product.size == classes.size, rejects.size == classes.size
 
+  hint.no_inline()
   simd512.enable()
   var falling = Falling {}, load = feed
   each_class(classes, (place, i, class) => {

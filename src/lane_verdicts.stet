@@ -5,7 +5,9 @@
 import masks { bitmask_x16 }
 import cpu/simd512
 import ./outcome { mass_tolerance }
-import ./rows { Block, RowIndex, WideRow, every_lane, lane_count, row_count, row_size, wide_row_of }
+import ./rows {
+  Block, RowIndex, WideRow, every_lane, lane_count, row_count, row_size, wide_row_of, zero_wide_row,
+}
 import ./targets { Target, Verdict }
 
 // Each has a bit for each lane of a row. A lane that's in none of them is unresolved.
@@ -41,6 +43,7 @@ pub inline fn RowVerdicts.add(edit self, found: RowVerdicts, chosen: u16) {
   @overloaded |= found.overloaded & chosen
 }
 
+// The targets run from coarse to fine, so that one running total of the product serves them all.
 pub simd fn judge_row(
   product: [Block],
   rejects: [Block],
@@ -50,30 +53,31 @@ pub simd fn judge_row(
   targets: [Target],
 ) -> RowVerdicts {
   simd512.enable()
-  all_product = total(product, r)
-  all_rejects = total(rejects, r)
+  var meet_targets = every_lane, coarser = zero_wide_row, sieve = 0
+  for target in targets {
+    coarser = plus(coarser, product[sieve..target.sieve], r)
+    sieve = target.sieve
+    finer = plus(zero_wide_row, product[sieve..], r)
+    passing = wide_row_of(k => 100.0 * (finer[k] / (finer[k] + coarser[k])))
+    meet_targets &= bitmask_x16(k => target.min_passing <= passing[k])
+    meet_targets &= bitmask_x16(k => passing[k] <= target.max_passing)
+  }
+
+  all_product = plus(coarser, product[sieve..], r)
+  all_rejects = plus(zero_wide_row, rejects, r)
   load = wide_row_of(k => feed_tph[k] + all_rejects[k])
   settled = bitmask_x16(k => load[k] <= capacity_tph)
     & bitmask_x16(k => (all_product[k] - feed_tph[k]).abs() <= mass_tolerance * feed_tph[k])
 
-  var on_target = settled
-  for target in targets {
-    coarser = total(product[..target.sieve], r)
-    finer = total(product[target.sieve..], r)
-    passing = wide_row_of(k => 100.0 * (finer[k] / (finer[k] + coarser[k])))
-    on_target &= bitmask_x16(k => target.min_passing <= passing[k])
-    on_target &= bitmask_x16(k => passing[k] <= target.max_passing)
-  }
-
   RowVerdicts {
-    on_target,
-    off_target: settled & ~on_target,
+    on_target: settled & meet_targets,
+    off_target: settled & ~meet_targets,
     overloaded: bitmask_x16(k => load[k] > capacity_tph),
   }
 }
 
-inline fn total(flows: [Block], r: RowIndex) -> WideRow {
-  var sum = [0.0; row_size]
+inline fn plus(start: WideRow, flows: [Block], r: RowIndex) -> WideRow {
+  var sum = start
   for flow in flows {
     for k in 0..row_size { sum[k] += F64(flow[r][k]) }
   }

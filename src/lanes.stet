@@ -1,6 +1,7 @@
 // Circulates powder until it settles, for a batch of settings at once, one in each SIMD lane.
 //
 // Each lane ends exactly as circuit.stet says that its setting does alone.
+import hint
 import masks { bitmask_x16 }
 import cpu/simd512
 import ./circuit { Circuit, still_tolerance }
@@ -35,6 +36,7 @@ pub simd fn Separators.new(circuit: Circuit, speeds: [F64]) -> Separators {
 // The lanes' feed rates and flows, which are used for one batch after another.
 pub type Lanes {
   circuit: read Circuit,
+  targets: List<Target>,  // from coarse to fine
   exact_feed: [WideRow; row_count],
   feed: Block,
   first_discharge: List<Block>,
@@ -43,11 +45,12 @@ pub type Lanes {
   product: List<Block>,
 }
 
-pub fn Lanes.new(circuit: Circuit) -> Lanes {
+pub fn Lanes.new(circuit: Circuit, targets: [Target]) -> Lanes {
   empty = List.filled(circuit.classes.size, zero_block)
   Lanes {
     circuit,
-    exact_feed: [[0.0; row_size]; row_count],
+    targets: targets.sorted_by(target => target.sieve),
+    exact_feed: [rows.zero_wide_row; row_count],
     feed: zero_block,
     first_discharge: empty,
     returned: empty,
@@ -73,12 +76,7 @@ pub fn Lanes.set_feeds(edit self, tph_of_lane: fn(Int) -> F64) {
 }
 
 // Returns how each lane's setting ends.
-pub simd fn Lanes.circulate(
-  edit self,
-  separators: Separators,
-  targets: [Target],
-  max_passes: Int,
-) -> LaneVerdicts {
+pub simd fn Lanes.circulate(edit self, separators: Separators, max_passes: Int) -> LaneVerdicts {
   simd512.enable()
   capacity_tph = F32(@circuit.plant.capacity_tph)
 
@@ -100,7 +98,7 @@ pub simd fn Lanes.circulate(
         verdicts.rows[r].overloaded |= overloaded
         running[r] &= ~overloaded
         if calm != 0 {
-          running[r] &= ~@judge_still_lanes(r, running[r], pass, targets, edit verdicts.rows[r])
+          running[r] &= ~@judge_still_lanes(r, running[r], pass, edit verdicts.rows[r])
         }
       }
 
@@ -142,9 +140,9 @@ simd fn Lanes.judge_still_lanes(
   r: RowIndex,
   running: u16,
   pass: Int,
-  targets: [Target],
   edit verdicts: RowVerdicts,
 ) -> u16 {
+  hint.no_inline()
   simd512.enable()
 
   // The circuit starts empty, but only here does that have to be written down.
@@ -160,7 +158,7 @@ simd fn Lanes.judge_still_lanes(
   still = running & bitmask_x16(k => drift[k] <= @feed[r][k] * F32(still_tolerance))
   if still != 0 {
     capacity_tph = @circuit.plant.capacity_tph
-    verdicts.add(judge_row(@product, @rejects, r, @exact_feed[r], capacity_tph, targets), still)
+    verdicts.add(judge_row(@product, @rejects, r, @exact_feed[r], capacity_tph, @targets), still)
   }
 
   still

@@ -13,9 +13,9 @@ fn verdicts_of(
 ) -> List<Verdict> {
   whole = Circuit.new(plant)
   separators = Separators.new(whole, settings.map(setting => setting.speed_rpm))
-  var batch = Lanes.new(whole)
+  var batch = Lanes.new(whole, wanted)
   batch.set_feeds(lane => settings[lane % settings.size].feed_tph)
-  found = batch.circulate(separators, wanted, max_passes)
+  found = batch.circulate(separators, max_passes)
 
   alone = settings.map(setting => judge(whole.circulate(setting, max_passes), wanted))
   for lane in 0..lane_count { expect found.at(lane) == alone[lane % settings.size] }
@@ -112,11 +112,25 @@ test "a batch can settle on its first pass, whatever the last batch left behind"
   var plant = samples.works()
   plant.separator.bypass = 0.0
   whole = Circuit.new(plant)
-  var batch = Lanes.new(whole)
+  var batch = Lanes.new(whole, [])
   batch.set_feeds(_ => 90.0)
-  expect batch.circulate(Separators.new(whole, [1000.0]), [], 2000).all_are(:on_target)
+  expect batch.circulate(Separators.new(whole, [1000.0]), 2000).all_are(:on_target)
 
   // A rotor this slow sends nothing back.
   expect whole.circulate(Setting { feed_tph: 90.0, speed_rpm: 0.001 }, 1) is :settled(_)
-  expect batch.circulate(Separators.new(whole, [0.001]), [], 1).all_are(:on_target)
+  expect batch.circulate(Separators.new(whole, [0.001]), 1).all_are(:on_target)
+}
+
+test "targets may come in any order, and share a sieve" (sieves: [u8; 4], missed: u8) {
+  setting = Setting { feed_tph: 90.0, speed_rpm: 1000.0 }
+  :settled(steady) = Circuit.new(samples.works()).circulate(setting, 2000) else panic("it settles")
+  var wanted = sieves.map(at => {
+    sieve = Int(at) % 7
+    passing = steady.passing(:product, sieve)
+    Target { sieve, min_passing: passing, max_passing: passing }
+  })
+
+  expect verdicts_of(samples.works(), [setting], wanted) == [:on_target]
+  wanted[Int(missed) % 4].max_passing -= 1e-13
+  expect verdicts_of(samples.works(), [setting], wanted) == [:off_target]
 }

@@ -14,6 +14,7 @@ pub type Block = [Row; row_count]
 pub const every_lane: u16 = 0xffff
 
 pub const zero_row: Row = [0.0; row_size]
+pub const zero_wide_row: WideRow = [0.0; row_size]
 pub const zero_block: Block = [zero_row; row_count]
 
 pub inline fn row_of(value: fn(Int) -> F32) -> Row {
@@ -23,7 +24,7 @@ pub inline fn row_of(value: fn(Int) -> F32) -> Row {
 }
 
 pub inline fn wide_row_of(value: fn(Int) -> F64) -> WideRow {
-  var row = [0.0; row_size]
+  var row = zero_wide_row
   for k in 0..row_size { row[k] = value(k) }
   row
 }

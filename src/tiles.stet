@@ -105,11 +105,11 @@ fn try_tile(job: Job, patch: Shape, band: Span, columns: Span) -> Verdicts {
     Separators.new(job.circuit, speeds.map(as_float))
   })
 
-  var found = Verdicts.new(), flows = Lanes.new(job.circuit)
+  var found = Verdicts.new(), flows = Lanes.new(job.circuit, job.targets)
   for top in band.start..band.end by patch.height {
     rates = List.filled_by(patch.height, k => as_float(job.grid.feed_of_row(band.nearest(top + k))))
     flows.set_feeds(lane => rates[lane / patch.width])
-    patches = separators.map(at_speeds => flows.circulate(at_speeds, job.targets, job.max_passes))
+    patches = separators.map(at_speeds => flows.circulate(at_speeds, job.max_passes))
     inside = Shape { height: min(patch.height, band.end - top), width: columns.size() }
     add_patches(edit found, patches, patch.width, inside)
   }
