@@ -13,7 +13,7 @@ import ./job { Job }
 import ./lab { Lab }
 import ./replay { replay }
 import ./report
-import ./sweep
+import ./sweep { Sweep }
 import ./verdict_table
 
 const program = "cement-mill"
@@ -36,7 +36,8 @@ Options is cli.Cli {
   speed as "--speed RANGE"
 }
 
-data Study { text: Text, has_recommendation: Bool }
+// The text is the whole report but its last table, which is written from the sweep.
+data Study { text: Text, swept: Sweep, has_recommendation: Bool }
 
 fn study(results: Lab, settings: Grid, options: Options) -> Study {
   plant = fit.fit_plant(results)
@@ -69,12 +70,14 @@ fn study(results: Lab, settings: Grid, options: Options) -> Study {
   sections.push(fit_report.rates(plant))
   sections.push(fit_report.separator(plant))
   sections.push(fit_report.surveys(checks))
-  sections.push(
-    "Separator speeds in rpm, by how they end. The overloaded ones choke the mill.\n"
-      + verdict_table.format(settings, swept.verdicts)
-  )
+  sections.push("Separator speeds in rpm, by how they end. The overloaded ones choke the mill.\n")
 
-  Study { text: sections.join("\n"), has_recommendation: not picks.is_empty() }
+  Study { text: sections.join("\n"), swept, has_recommendation: not picks.is_empty() }
+}
+
+fn Study.write(self) {
+  io.write_stdout(@text)
+  verdict_table.write(@swept.job.grid, @swept.verdicts, piece => io.write_stdout(piece))
 }
 
 fn complain(exit_code: u8, message: Str) -> u8 {
@@ -89,6 +92,6 @@ fn main() -> u8 {
   results = lab.parse(source) catch e { return complain(2, e.message) }
 
   found = study(results, settings, options)
-  io.write_stdout(found.text) catch e { return complain(3, "the report is incomplete: {e}") }
+  found.write() catch e { return complain(3, "the report is incomplete: {e}") }
   if found.has_recommendation { 0 } else { 1 }
 }

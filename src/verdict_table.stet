@@ -1,8 +1,10 @@
 // Lists every setting under its verdict, in a table with a row for each feed rate.
-import unicode
 import ./grid { Grid, Range, as_text }
 import ./targets { Verdict }
 import ./verdicts { Verdicts, start_of }
+
+const column_gap = 2
+const piece_bytes = 16 * 1024
 
 table Column | verdict: Verdict | title: Str {
   on_target  | :on_target       | "on target"
@@ -11,21 +13,40 @@ table Column | verdict: Verdict | title: Str {
   unresolved | :unresolved      | "unresolved"
 }
 
-// The cells have ranges of speeds, and neighboring feed rates that fare alike share a row.
-pub fn format(grid: Grid, verdicts: Verdicts) -> Text {
+// Writes the table in pieces. A fine grid's table is the largest thing in the program, so its lines
+// are made twice, first to measure the columns, and aren't kept.
+pub fn write<E>(grid: Grid, verdicts: Verdicts, add: fn(Str) fails E) {
   require verdicts.size() == grid.size
 
-  var rows: List<List<Text>> = [["feed t/h"] + Column.all.map(column => "{column.title}")]
+  var widths = List.filled(1 + Column.all.size, 0)
+  each_line(grid, verdicts, cells => for i, cell in cells { widths[i] = max(widths[i], cell.size) })
+
+  var piece = ""
+  each_line(grid, verdicts, cells => {
+    if piece.size >= piece_bytes {
+      add(piece)
+      piece.clear()
+    }
+
+    last = cells.size - 1
+    for i, cell in cells[..last] { piece.add(cell.pad_end(widths[i] + column_gap)) }
+    piece.add("{cells[last]}\n")
+  })
+
+  add(piece)
+}
+
+// The cells have ranges of speeds, and neighboring feed rates that fare alike share a line.
+fn each_line<E>(grid: Grid, verdicts: Verdicts, handle: fn([Text]) fails E) {
+  handle(["feed t/h"] + Column.all.map(column => "{column.title}"))
   var first = 0
   while first < grid.feeds.size() {
     own = row_of(grid, verdicts, first)
     end = end_of_rows_like(own, grid, verdicts, first)
     feeds = span(grid.feed_of_row(end - 1), grid.feed_of_row(first))
-    rows.push([feeds] + Column.all.map(column => speeds_with(column.verdict, grid.speeds, own)))
+    handle([feeds] + Column.all.map(column => speeds_with(column.verdict, grid.speeds, own)))
     first = end
   }
-
-  unicode.format_table(rows, [])
 }
 
 fn row_of(grid: Grid, verdicts: Verdicts, row: Int) -> Verdicts {

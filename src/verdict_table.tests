@@ -1,4 +1,11 @@
+import unicode
 import ./samples { grid_of, verdicts_of }
+
+fn format(grid: Grid, all: Verdicts) -> Text {
+  var whole = ""
+  write(grid, all, piece => whole.add(piece))
+  whole
+}
 
 test "it joins runs of speeds, and feed rates that fare alike" {
   choked: List<Verdict> = [:off_target, :overloaded, :overloaded, :overloaded]
@@ -18,6 +25,16 @@ test "a run that covers whole rows joins just those" {
     "3         2          -           1           -",
     "1-2       1-2        -           -           -",
   ]
+}
+
+test "a table of several pieces has every line, lined up as the report's other tables are" {
+  all = verdicts_of(List.filled_by(3 * 1200, i => Verdict.all[i % 4]))
+  whole = format(grid_of("1:1200:1", "1000.125:1000.375:0.125"), all)
+  expect whole.size > 2 * piece_bytes and whole.lines().size == 1 + 1200
+
+  var rows: List<List<Text>> = [["feed t/h", "on target", "off target", "overloaded", "unresolved"]]
+  for line in whole.lines()[1..] { rows.push(line.words().map(cell => "{cell}")) }
+  expect whole == unicode.format_table(rows, [])
 }
 
 // Returns the whole numbers that a cell such as "1-3,5" lists.
