@@ -68,6 +68,12 @@ pub fn verdicts_of(all: [Verdict]) -> Verdicts {
   packed
 }
 
+pub fn list_of(packed: Verdicts) -> List<Verdict> {
+  var all = List<Verdict>()
+  for run in packed.runs { all.grow_to(run.end, run.verdict) }
+  all
+}
+
 fn sieve_results(flows: [F64], places: Int) -> Passing {
   List.filled_by(flows.size, i => {
     (100.0 * (plain.total(flows[i..]) / plain.total(flows))).round_to(places)

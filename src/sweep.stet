@@ -1,16 +1,16 @@
 // Tries every setting of a grid, on all cores, and picks the best.
 //
-// Only a verdict is kept for each setting. The few whose flows are wanted are
-// circulated again, which gives the same flows to the last bit.
+// Only the verdicts are kept. The few settings whose flows are wanted are circulated again, which
+// gives the same flows to the last bit.
 import ./grid { Point, is_preferred }
 import ./job { Job }
 import ./outcome { Steady }
 import ./targets { judge, meets_every_target }
 import ./tiles
-import ./verdicts { Verdicts, start_of }
+import ./verdicts { Verdicts, start_of, unpacked, unpacks_in_order }
 
 pub type Sweep { pub readonly job: Job, pub readonly verdicts: Verdicts }
-  tested claim @verdicts.size() == @job.grid.size
+  where verdicts.size() == job.grid.size
 
 pub fn run(take job: Job) -> Sweep {
   verdicts = tiles.try_grid(job)
@@ -21,15 +21,25 @@ pub fn run(take job: Job) -> Sweep {
 pub data Counts { settled: Int = 0, overloaded: Int = 0, unresolved: Int = 0, on_target: Int = 0 }
 
 pub fn Sweep.counts(self) -> Counts {
-  tested claim result.settled + result.overloaded + result.unresolved == @job.grid.size
-  tested claim result.settled
-    == @verdicts.list().count(verdict => verdict is :on_target | :off_target)
-  tested claim result.overloaded == @verdicts.list().count(verdict => verdict is :overloaded)
-  tested claim result.unresolved == @verdicts.list().count(verdict => verdict is :unresolved)
-  tested claim result.on_target == @verdicts.list().count(verdict => verdict is :on_target)
+  claim result.settled + result.overloaded + result.unresolved == @job.grid.size
+  claim result.settled == @verdicts.list().count(verdict => verdict is :on_target | :off_target)
+  claim result.overloaded == @verdicts.list().count(verdict => verdict is :overloaded)
+  claim result.unresolved == @verdicts.list().count(verdict => verdict is :unresolved)
+  claim result.on_target == @verdicts.list().count(verdict => verdict is :on_target)
 
   var counts = Counts {}
   for i, run in @verdicts.runs {
+    invariant counts.settled + counts.overloaded + counts.unresolved == start_of(@verdicts.runs, i)
+    invariant counts.settled
+      == unpacked(@verdicts.runs[..i]).count(verdict => verdict is :on_target | :off_target)
+    invariant counts.overloaded
+      == unpacked(@verdicts.runs[..i]).count(verdict => verdict is :overloaded)
+    invariant counts.unresolved
+      == unpacked(@verdicts.runs[..i]).count(verdict => verdict is :unresolved)
+    invariant counts.on_target
+      == unpacked(@verdicts.runs[..i]).count(verdict => verdict is :on_target)
+
+    proof unpacks_in_order(@verdicts, i + 1)
     count = run.end - start_of(@verdicts.runs, i)
     match run.verdict {
       :on_target => {
@@ -52,7 +62,7 @@ pub fn Sweep.best(self, limit: Int) -> List<Pick> {
   require limit >= 1
 
   // Each one has settled, and meets every target.
-  tested claim every pick in result {
+  claim every pick in result {
     pick.index < @verdicts.size()
       and @verdicts.list()[pick.index] is :on_target
       and pick.point == @job.grid.point(pick.index)
@@ -60,26 +70,19 @@ pub fn Sweep.best(self, limit: Int) -> List<Pick> {
   }
 
   // As many as possible are listed, in order.
-  tested claim result.size == min(limit, @verdicts.list().count(verdict => verdict is :on_target))
-  tested claim every rank in 1..result.size { result[rank - 1].index < result[rank].index }
+  claim result.size == min(limit, @verdicts.list().count(verdict => verdict is :on_target))
+  claim every rank in 1..result.size { result[rank - 1].index < result[rank].index }
 
   // None that's on target has more output than the first, or the same output at a lower speed.
-  tested claim every index, verdict in @verdicts.list() {
+  claim every index, verdict in @verdicts.list() {
     if verdict is :on_target {
       result.size > 0 and not is_preferred(@job.grid.point(index), result[0].point)
     }
   }
 
-  var picks = List<Pick>()
-  for i, run in @verdicts.runs {
-    if run.verdict is not :on_target { continue }
-    for index in start_of(@verdicts.runs, i)..run.end {
-      if picks.size == limit { return picks }
-      picks.push(@pick(index))
-    }
-  }
-
-  picks
+  indexes = @verdicts.find_first(:on_target, limit)
+  proof unpacks_in_order(@verdicts, @verdicts.runs.size)
+  indexes.map(index => @pick(index))
 }
 
 fn Sweep.pick(self, index: Size) -> Pick {

@@ -1,5 +1,5 @@
 import ./circuit { Circuit }
-import ./samples { Variation, cement, grid_of }
+import ./samples { Variation, cement, grid_of, list_of }
 import ./targets { Verdict, judge }
 
 fn job_of(feeds: Str, speeds: Str) -> Job {
@@ -15,14 +15,14 @@ test "each setting gets its own verdict, whatever the patches' shape" {
   job = job_of("60:240:10", "600:1800:150")
   patch = each(patch_shapes())
   tile = Shape { height: 2 * patch.height, width: 2 * patch.width }
-  expect try_in_tiles(job, patch, tile).list() == one_by_one(job)
+  expect list_of(try_in_tiles(job, patch, tile)) == one_by_one(job)
 }
 
 test "tiles that end alike throughout join up with those that don't" {
   job = job_of("40:400:10", "600:1800:20")
   found = try_in_tiles(job, Shape { height: 8, width: 16 }, Shape { height: 16, width: 32 })
-  expect found.list() == one_by_one(job)
-  expect found.list().has(each(Verdict.on_target, :off_target, :overloaded))
+  expect list_of(found) == one_by_one(job)
+  expect list_of(found).has(each(Verdict.on_target, :off_target, :overloaded))
 }
 
 test "a generated grid gets the verdicts of its settings alone" (
@@ -37,7 +37,7 @@ test "a generated grid gets the verdicts of its settings alone" (
   )
 
   job = Job { circuit: Circuit.new(variation.plant()), grid, targets: cement, max_passes }
-  expect try_grid(job).list() == one_by_one(job)
+  expect list_of(try_grid(job)) == one_by_one(job)
 }
 
 test "a patch lies along the grid's longer or finer side" {

@@ -7,8 +7,8 @@ pub data Run { end: Size, verdict: Verdict }
 
 // No run is empty or has its neighbor's verdict, so equal lists have equal runs.
 pub type Verdicts { pub readonly runs: List<Run> = [] }
-  tested claim every i, run in @runs { run.end > start_of(@runs, i) }
-  tested claim every i in 1..@runs.size { @runs[i - 1].verdict != @runs[i].verdict }
+  claim every i, run in @runs { run.end > start_of(@runs, i) }
+  claim every i in 1..@runs.size { @runs[i - 1].verdict != @runs[i].verdict }
 
 pub fn start_of(runs: [Run], i: Int) -> Size {
   if i == 0 { 0 } else { runs[i - 1].end }
@@ -18,11 +18,47 @@ pub fn Verdicts.new() -> Verdicts { Verdicts {} }
 
 pub fn Verdicts.size(self) -> Size { start_of(@runs, @runs.size) }
 
-// Returns the verdicts one by one, which takes a byte for each.
-pub fn Verdicts.list(self) -> List<Verdict> {
-  var all = List<Verdict>()
-  for run in @runs { all.grow_to(run.end, run.verdict) }
-  all
+pub spec fn repeated(count: Int, verdict: Verdict) -> [Verdict] {
+  claim result.size == max(count, 0)
+  claim every item in result { item == verdict }
+  decreases count
+
+  if count <= 0 { [] } else { repeated(count - 1, verdict) + [verdict] }
+}
+
+// The verdicts that some runs stand for, one by one.
+pub spec fn unpacked(runs: [Run]) -> [Verdict] {
+  decreases runs.size
+
+  last = runs.last() else return []
+  earlier = unpacked(runs[..runs.size - 1])
+  earlier + repeated(last.end - earlier.size, last.verdict)
+}
+
+pub spec fn Verdicts.list(self) -> [Verdict] { unpacked(@runs) }
+
+// The first few runs stand for the start of the list.
+pub proof fn unpacks_in_order(all: Verdicts, i: Int) {
+  require 0 <= i <= all.runs.size
+  claim unpacked(all.runs[..i]).size == start_of(all.runs, i)
+  claim if i > 0 {
+    unpacked(all.runs[..i])
+      == unpacked(all.runs[..i - 1])
+        + repeated(all.runs[i - 1].end - start_of(all.runs, i - 1), all.runs[i - 1].verdict)
+  }
+
+  decreases i
+
+  if i > 0 { unpacks_in_order(all, i - 1) }
+}
+
+pub proof fn starts_with_runs(runs: [Run], i: Int) {
+  require 0 <= i <= runs.size
+  claim unpacked(runs[..i]).size <= unpacked(runs).size
+  claim unpacked(runs)[..unpacked(runs[..i]).size] == unpacked(runs[..i])
+  decreases runs.size
+
+  if i < runs.size { starts_with_runs(runs[..runs.size - 1], i) }
 }
 
 // Returns which of the runs has the verdict at an index.
@@ -63,4 +99,52 @@ pub fn Verdicts.part(self, from: Int, to: Int) -> Verdicts {
 pub fn Verdicts.has_before(self, verdict: Verdict, end: Int) -> Bool {
   i = @runs.find_where(run => run.verdict == verdict) else return false
   start_of(@runs, i) < end
+}
+
+// Returns the first few indexes that have a verdict.
+pub fn Verdicts.find_first(self, wanted: Verdict, limit: Int) -> List<Size> {
+  require limit >= 1
+  claim result.size == min(limit, @list().count(verdict => verdict == wanted))
+  claim every index in result { index < @size() and @list()[index] == wanted }
+  claim every rank in 1..result.size { result[rank - 1] < result[rank] }
+  claim every index, verdict in @list() {
+    if verdict == wanted { result.size > 0 and result[0] <= index }
+  }
+
+  spec all = @list()
+  var found = List<Size>()
+  proof unpacks_in_order(self, @runs.size)
+  for i, run in @runs {
+    invariant start_of(@runs, i) <= all.size
+    invariant found.size
+      == min(limit, all[..start_of(@runs, i)].count(verdict => verdict == wanted))
+    invariant every index in found { index < start_of(@runs, i) and all[index] == wanted }
+    invariant every rank in 1..found.size { found[rank - 1] < found[rank] }
+    invariant every index in 0..start_of(@runs, i) {
+      if all[index] == wanted { found.size > 0 and found[0] <= index }
+    }
+
+    start = start_of(@runs, i)
+    proof run_is_in_list(self, i)
+    if run.verdict == wanted {
+      found.append(List.filled_by(min(run.end - start, limit - found.size), k => Size(start + k)))
+    }
+  }
+
+  found
+}
+
+proof fn run_is_in_list(all: Verdicts, i: Int) {
+  require 0 <= i < all.runs.size
+
+  spec start = start_of(all.runs, i)
+  spec run = all.runs[i]
+  claim start < run.end <= all.list().size
+  claim all.list()[..run.end] == all.list()[..start] + repeated(run.end - start, run.verdict)
+  claim every index in start..run.end { all.list()[index] == run.verdict }
+
+  unpacks_in_order(all, i)
+  unpacks_in_order(all, i + 1)
+  starts_with_runs(all.runs, i)
+  starts_with_runs(all.runs, i + 1)
 }

@@ -1,8 +1,8 @@
-import ./samples { verdicts_of }
+import ./samples { list_of, verdicts_of }
 
 test "it holds the verdicts that were added, with a run for each change" (all: List<Verdict>) {
   packed = verdicts_of(all)
-  expect packed.list() == all and packed.size() == all.size
+  expect list_of(packed) == all and packed.size() == all.size
 
   var changes = copy all
   changes.dedup()
