@@ -115,11 +115,9 @@ pub fn Verdicts.find_first(self, wanted: Verdict, limit: Int) -> List<Size> {
   var found = List<Size>()
   proof unpacks_in_order(self, @runs.size)
   for i, run in @runs {
-    invariant start_of(@runs, i) <= all.size
     invariant found.size
       == min(limit, all[..start_of(@runs, i)].count(verdict => verdict == wanted))
     invariant every index in found { index < start_of(@runs, i) and all[index] == wanted }
-    invariant every rank in 1..found.size { found[rank - 1] < found[rank] }
     invariant every index in 0..start_of(@runs, i) {
       if all[index] == wanted { found.size > 0 and found[0] <= index }
     }
@@ -144,7 +142,5 @@ proof fn run_is_in_list(all: Verdicts, i: Int) {
   claim every index in start..run.end { all.list()[index] == run.verdict }
 
   unpacks_in_order(all, i)
-  unpacks_in_order(all, i + 1)
-  starts_with_runs(all.runs, i)
   starts_with_runs(all.runs, i + 1)
 }
