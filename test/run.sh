@@ -22,7 +22,7 @@ expect_exit 0 "$works" --feed 80:125:5 --speed 700:1500:50 --best 2
 expect_text out 'Recommended: 95 t/h at 1050 rpm, using 40.23 kWh/t.'
 expect_text out 'Tried 170 settings: 86 settled (42 on target), 84 overloaded, 0 unresolved.'
 
-# Ten million settings, which don't fill the last batch. Two runs have to agree exactly.
+# Ten million settings, which don't fill the patches at the edges. Two runs have to agree exactly.
 expect_exit 0 "$works" --feed 60:160:0.01 --speed 600:1600:1
 expect_text out 'Recommended: 99.8 t/h at 1131 rpm'
 expect_text out 'Tried 10,011,001 settings: '
@@ -31,6 +31,12 @@ counted=$(sed -n 2p out | tr -d , | awk '{ print $4 + $9 + $11 }')
 mv out first
 expect_exit 0 "$works" --feed 60:160:0.01 --speed 600:1600:1
 cmp first out
+
+# A hundred million settings. The checksum is of the report from before the lanes were tuned, whose
+# table shows where each of 10,001 feed rates stops meeting its targets, and where it chokes.
+expect_exit 0 "$works" --feed 60:160:0.01 --speed 600:1600:0.1
+expect_text out 'Tried 100,020,001 settings: 43,033,316 settled (23,848,447 on target), '
+[ "$(cksum < out)" = '701663902 382355' ] || { echo "the fine grid's report has changed"; exit 1; }
 
 # The winner meets its targets when it's run alone, and no speed does at the next feed rate up.
 expect_exit 0 "$works" --feed 99.8 --speed 1131
