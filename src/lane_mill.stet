@@ -3,7 +3,6 @@
 // Each lane rounds every step just as circuit.stet does, and only the order of the work differs.
 // One section's falling fragments just fit in the registers, so each has a function of its own.
 // The steps name a class's blocks before they loop over the rows, which keeps guards out of that.
-import hint
 import cpu/simd512
 import ./circuit { Class }
 import ./rows { Block, Row, RowIndex, row_count, row_of, row_size, zero_block }
@@ -44,7 +43,6 @@ pub simd fn first_section(
 pub simd fn middle_section(classes: [Class], survivals: [Block], edit flows: [Block]) {
   require classes.size >= 2, survivals.size == classes.size, flows.size == classes.size
 
-  hint.no_inline()
   simd512.enable()
   var falling = Falling {}
   each_class(classes, (place, i, class) => {
@@ -68,7 +66,6 @@ pub simd fn last_section(
   require classes.size >= 2, shares.size == classes.size
   require product.size == classes.size, rejects.size == classes.size
 
-  hint.no_inline()
   simd512.enable()
   var falling = Falling {}, load = feed
   each_class(classes, (place, i, class) => {

@@ -1,7 +1,6 @@
 // Circulates powder until it settles, for a batch of settings at once, one in each SIMD lane.
 //
 // Each lane ends exactly as circuit.stet says that its setting does alone.
-import hint
 import masks { bitmask_x16 }
 import cpu/simd512
 import ./circuit { Circuit, still_tolerance }
@@ -77,7 +76,7 @@ pub fn Lanes.set_feeds(edit self, tph_of_lane: fn(Int) -> F64) {
 
 // Returns how each lane's setting ends.
 pub simd fn Lanes.circulate(edit self, separators: Separators, max_passes: Int) -> LaneVerdicts {
-  simd512.enable()
+  // With `simd512.enable()` here, the sections would be inlined, and have fewer registers.
   capacity_tph = F32(@circuit.plant.capacity_tph)
 
   // A lane is judged on the pass that ends it. It goes on circulating until the others have ended,
@@ -142,7 +141,6 @@ simd fn Lanes.judge_still_lanes(
   pass: Int,
   edit verdicts: RowVerdicts,
 ) -> u16 {
-  hint.no_inline()
   simd512.enable()
 
   // The circuit starts empty, but only here does that have to be written down.
