@@ -53,6 +53,8 @@ pub fn Circuit.new(take plant: Plant) -> Circuit {
 
 // Returns how a setting ends. It's `simd` only so that `mul_add` becomes one instruction.
 pub simd fn Circuit.circulate(self, setting: Setting, max_passes: Int) -> Outcome {
+  claim if result is :settled(steady) { steady.is_for(setting.feed_tph, @plant.capacity_tph) }
+
   separator = @plant.separator
   speed_factor = separator.speed_factor(setting.speed_rpm)
   shares = @size_factors.map(size_factor => F32(separator.product_share(size_factor, speed_factor)))

@@ -20,13 +20,16 @@ pub type Steady {
   claim (total_product(@splits) - @feed_tph).abs() <= 0.0001 * @feed_tph
   claim @feed_tph + total_rejects(@splits) <= @capacity_tph
 
+// The two claims above only mean something for the right feed rate and capacity.
+pub spec fn Steady.is_for(self, feed_tph: F64, capacity_tph: F64) -> Bool {
+  identical(@feed_tph, feed_tph) and identical(@capacity_tph, capacity_tph)
+}
+
 // Says how a setting ends whose flows have stopped changing. A lane adds up in single precision, so
 // its totals are checked again here, and no other code can call a setting settled.
 pub fn of_still_flows(feed_tph: F64, capacity_tph: F64, take splits: List<Split>) -> Outcome {
   claim if result is :settled(steady) {
-    identical(steady.feed_tph, feed_tph)
-      and identical(steady.capacity_tph, capacity_tph)
-      and identical(steady.splits, old splits)
+    steady.is_for(feed_tph, capacity_tph) and identical(steady.splits, old splits)
   }
 
   load = feed_tph + total_rejects(splits)

@@ -2,7 +2,7 @@
 //
 // Only the verdicts are kept. The few settings whose flows are wanted are circulated again, which
 // gives the same flows to the last bit.
-import ./grid { Point, is_preferred }
+import ./grid { Point, as_float, is_preferred }
 import ./job { Job }
 import ./outcome { Steady }
 import ./targets { judge, meets_every_target }
@@ -69,6 +69,11 @@ pub fn Sweep.best(self, limit: Int) -> List<Pick> {
       and meets_every_target(pick.steady, @job.targets)
   }
 
+  // Its flows balance its own feed rate, and are within the plant's capacity.
+  claim every pick in result {
+    pick.steady.is_for(as_float(pick.point.feed_tph), @job.circuit.plant.capacity_tph)
+  }
+
   // As many as possible are listed, in order.
   claim result.size == min(limit, @verdicts.list().count(verdict => verdict is :on_target))
   claim every rank in 1..result.size { result[rank - 1].index < result[rank].index }
@@ -89,6 +94,7 @@ fn Sweep.pick(self, index: Size) -> Pick {
   require index < @job.grid.size
   claim result.index == index and result.point == @job.grid.point(index)
   claim meets_every_target(result.steady, @job.targets)
+  claim result.steady.is_for(as_float(result.point.feed_tph), @job.circuit.plant.capacity_tph)
 
   point = @job.grid.point(index)
   ended = @job.outcome_at(point)
