@@ -66,7 +66,7 @@ pub fn Sweep.best(self, limit: Int) -> List<Pick> {
     pick.index < @verdicts.size()
       and @verdicts.list()[pick.index] is :on_target
       and pick.point == @job.grid.point(pick.index)
-      and meets_every_target(pick.steady, @job.targets)
+      and meets_every_target(pick.steady.splits, @job.targets)
   }
 
   // Its flows balance its own feed rate, and are within the plant's capacity.
@@ -93,7 +93,7 @@ pub fn Sweep.best(self, limit: Int) -> List<Pick> {
 fn Sweep.pick(self, index: Size) -> Pick {
   require index < @job.grid.size
   claim result.index == index and result.point == @job.grid.point(index)
-  claim meets_every_target(result.steady, @job.targets)
+  claim meets_every_target(result.steady.splits, @job.targets)
   claim result.steady.is_for(as_float(result.point.feed_tph), @job.circuit.plant.capacity_tph)
 
   point = @job.grid.point(index)

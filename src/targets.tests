@@ -1,5 +1,3 @@
-import ./outcome { Split }
-
 // The product is 75% finer than sieve 1 and 25% finer than sieve 2. The rejects are much coarser.
 fn verdict_for(targets: [Target]) -> Verdict {
   flows: List<Split> = [
