@@ -14,9 +14,18 @@ pub fn start_of(runs: [Run], i: Int) -> Size {
   if i == 0 { 0 } else { runs[i - 1].end }
 }
 
-pub fn Verdicts.new() -> Verdicts { Verdicts {} }
+pub fn Verdicts.new() -> Verdicts {
+  claim result.list().is_empty()
 
-pub fn Verdicts.size(self) -> Size { start_of(@runs, @runs.size) }
+  Verdicts {}
+}
+
+pub fn Verdicts.size(self) -> Size {
+  claim result == start_of(@runs, @runs.size) and result == @list().size
+
+  proof unpacks_in_order(self, @runs.size)
+  start_of(@runs, @runs.size)
+}
 
 pub spec fn repeated(count: Int, verdict: Verdict) -> [Verdict] {
   claim result.size == max(count, 0)
@@ -62,35 +71,62 @@ pub proof fn starts_with_runs(runs: [Run], i: Int) {
 }
 
 // Returns which of the runs has the verdict at an index.
-pub fn Verdicts.find_run(self, index: Int) -> Int { @runs.partition_point(run => run.end <= index) }
+pub fn Verdicts.find_run(self, index: Int) -> Int {
+  claim 0 <= result <= @runs.size
+  claim if index >= 0 { start_of(@runs, result) <= index }
+  claim if result < @runs.size { index < @runs[result].end }
+
+  @runs.partition_point(run => run.end <= index)
+}
 
 pub fn Verdicts.add(edit self, verdict: Verdict, count: Int) {
   require count >= 1
+  claim @list() == old @list() + repeated(count, verdict)
 
+  spec before = self
+  proof unpacks_in_order(self, @runs.size)
   end = @size() + count
   if @runs.last()?.verdict == verdict {
     @runs[@runs.size - 1].end = end
+    prove @runs[..@runs.size - 1] == before.runs[..@runs.size - 1]
+    proof unpacks_in_order(before, @runs.size - 1)
   } else {
     @runs.push(Run { end, verdict })
+    prove @runs[..@runs.size - 1] == before.runs
   }
 }
 
 // Adds another list's verdicts, from one index up to another.
 pub fn Verdicts.add_part(edit self, other: Verdicts, from: Int, to: Int) {
   require 0 <= from <= to <= other.size()
+  claim @list() == old @list() + other.list()[from..to]
 
   var at = from
-  for run in other.runs[other.find_run(from)..] {
+  first = other.find_run(from)
+  for i, run in other.runs[first..] {
+    invariant from <= at <= to and @list() == old @list() + other.list()[from..at]
+    invariant at == to or start_of(other.runs, first + i) <= at
+    invariant at == to or first + i < other.runs.size and at < other.runs[first + i].end
+
     if at == to { break }
+    proof run_is_in_list(other, first + i)
     end = min(run.end, to)
+    prove other.list()[from..end] == other.list()[from..at] + repeated(end - at, run.verdict)
     @add(run.verdict, end - at)
     at = end
   }
 }
 
-pub fn Verdicts.append(edit self, other: Verdicts) { @add_part(other, 0, other.size()) }
+pub fn Verdicts.append(edit self, other: Verdicts) {
+  claim @list() == old @list() + other.list()
+
+  @add_part(other, 0, other.size())
+}
 
 pub fn Verdicts.part(self, from: Int, to: Int) -> Verdicts {
+  require 0 <= from <= to <= @size()
+  claim result.list() == @list()[from..to]
+
   var part = Verdicts.new()
   part.add_part(self, from, to)
   part
