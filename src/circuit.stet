@@ -5,8 +5,9 @@
 // a single walk from coarse to fine, which takes each class through all of the mill's sections and
 // the separator.
 //
-// This is the plain version of lanes.stet, which has to round every step just as it's rounded here.
+// This is the plain version of lanes.stet. Both have to round every step just as model.stet does.
 import ./mill { dust_share, sections }
+import ./model
 import ./outcome { Outcome, Split }
 import ./plant { Plant, Setting }
 import ./sieves
@@ -32,13 +33,15 @@ pub type Circuit {
   pub readonly classes: List<Class>,
   pub readonly size_factors: List<F64>,
 }
+  claim @classes.size >= 2 and @size_factors.size == @classes.size
 
 pub fn Circuit.new(take plant: Plant) -> Circuit {
   falls = mill.falls(plant.sieves)
   classes = List.filled_by(falls.size, i => {
     rate = if i < plant.rates.size { plant.rates[i] } else { 0.0 }
     Class {
-      clinker: F32(plant.clinker[i]),
+      // If the mill's power isn't finite, a NaN leaves every setting unresolved.
+      clinker: if plant.mill_kw.is_finite() { F32(plant.clinker[i]) } else { F32.nan() },
       halving_tph: F32(rate * plant.mill_kw / F64(sections)),
       dust_caught: F32(dust_share * (1.0 - falls[i].dust)),
       dust_falls: F32(falls[i].dust),
@@ -53,6 +56,8 @@ pub fn Circuit.new(take plant: Plant) -> Circuit {
 
 // Returns how a setting ends. It's `simd` only so that `mul_add` becomes one instruction.
 pub simd fn Circuit.circulate(self, setting: Setting, max_passes: Int) -> Outcome {
+  spec trial = model.trial(self, setting)
+  claim trial.ending(0, max_passes).matches(result)
   claim if result is :settled(steady) { steady.is_for(setting.feed_tph, @plant.capacity_tph) }
 
   separator = @plant.separator
@@ -61,7 +66,13 @@ pub simd fn Circuit.circulate(self, setting: Setting, max_passes: Int) -> Outcom
 
   feed = F32(setting.feed_tph)
   var load = feed, splits = List.filled(@classes.size, Split { product: 0.0, rejects: 0.0 })
-  for _ in 0..max_passes {
+  prove identical(shares, trial.shares)
+  for pass in 0..max_passes {
+    invariant splits.size == @classes.size
+    invariant identical(load, trial.before(pass).load)
+    invariant identical(model.rejects_of(splits), trial.before(pass).flows)
+    invariant identical(trial.ending(pass, max_passes), trial.ending(0, max_passes))
+
     (next_load, drift) = make_pass(@classes, shares, edit splits, feed, load)
     if next_load > F32(@plant.capacity_tph) { return :overloaded }
     if drift <= feed * F32(still_tolerance) {
@@ -82,18 +93,37 @@ inline fn make_pass(
   feed: F32,
   load: F32,
 ) -> (F32, F32) {
-  var dust = [F32(0); sections], chips = [F32(0); sections]
-  var next_load = feed, drift = F32(0)
+  proved require classes.size >= 2, shares.size == classes.size, splits.size == classes.size
+
+  spec back = model.Return { flows: model.rejects_of(old splits), load }
+  spec ends = model.separated(model.discharge(classes, feed, back), shares)
+  spec rejected = model.rejects_of(ends)
+  claim identical(splits, ends)
+  claim identical(result.0, model.load(feed, rejected, classes.size))
+  claim identical(result.1, model.drift(back.flows, rejected, classes.size))
+
+  spec inlet = model.inlet(classes, feed, back.flows)
+  var falling = [Falling {}; sections], next_load = feed, drift = F32(0)
   for i, class in classes {
+    invariant every s in 0..sections { falling[s].is_above(classes, load, inlet, s, i) }
+    invariant splits.size == classes.size
+    invariant every j in 0..splits.size {
+      identical(splits[j], if j < i { ends[j] } else { (old splits)[j] })
+    }
+
+    invariant identical(next_load, model.load(feed, rejected, i))
+    invariant identical(drift, model.drift(back.flows, rejected, i))
+
     returned = splits[i].rejects
     survives = load / (load + class.halving_tph)
     var flow = feed.mul_add(class.clinker, returned)
     for s in 0..sections {
-      arriving = chips[s].mul_add(class.chips_caught, dust[s].mul_add(class.dust_caught, flow))
-      flow = arriving * survives
-      broken = arriving * (1.0 - survives)
-      dust[s] = dust[s].mul_add(class.dust_falls, broken)
-      chips[s] = chips[s].mul_add(class.chips_falls, broken)
+      invariant identical(flow, model.ground(classes, load, inlet, s)[i])
+      invariant every t in 0..sections {
+        falling[t].is_above(classes, load, inlet, t, if t < s { i + 1 } else { i })
+      }
+
+      flow = falling[s].grind(class, i == 0, i == classes.size - 1, flow, survives)
     }
 
     product = flow * shares[i]
@@ -104,4 +134,40 @@ inline fn make_pass(
   }
 
   (next_load, drift)
+}
+
+// What has broken in one section of the mill, on its way down through the classes.
+data Falling { dust: F32 = 0.0, chips: F32 = 0.0 }
+
+// Returns what leaves the section in the next class down. Nothing falls into the top class, and
+// nothing breaks in the pan.
+inline fn Falling.grind(
+  edit self,
+  class: Class,
+  is_top: Bool,
+  is_pan: Bool,
+  inlet: F32,
+  survives: F32,
+) -> F32 {
+  var arriving = inlet
+  if not is_top {
+    arriving = @chips.mul_add(class.chips_caught, @dust.mul_add(class.dust_caught, inlet))
+  }
+
+  if is_pan { return arriving }
+
+  broken = arriving * (1.0 - survives)
+  @dust = if is_top { broken } else { @dust.mul_add(class.dust_falls, broken) }
+  @chips = if is_top { broken } else { @chips.mul_add(class.chips_falls, broken) }
+  arriving * survives
+}
+
+// These are the fragments that fall into class i, in section s.
+spec fn Falling.is_above(self, classes: [Class], load: F32, inlet: [F32], s: Int, i: Int) -> Bool {
+  require inlet.size == classes.size
+
+  if i <= 0 or i >= classes.size { return true }
+  before = model.ground(classes, load, inlet, s)
+  above = model.step(classes, model.survivals(classes, load), before, i - 1)
+  identical(@dust, above.dust) and identical(@chips, above.chips)
 }

@@ -23,14 +23,11 @@ pub simd fn first_section(
   simd512.enable()
   var falling = Falling {}
   each_class(classes, (place, i, class) => {
-    // The pan halves at 0 t/h, or at NaN if the mill's power is infinite. A NaN has to reach the
-    // pan's flow, as it would through a division.
-    clinker = if place is :pan { class.clinker + class.halving_tph } else { class.clinker }
     rejects = returned[i]
     edit survives = survivals[i]
     edit flow = flows[i]
     for r in 0..row_count {
-      inlet = row_of(k => feed[r][k].mul_add(clinker, rejects[r][k]))
+      inlet = row_of(k => feed[r][k].mul_add(class.clinker, rejects[r][k]))
       if place is not :pan {
         survives[r] = row_of(k => load[r][k] / (load[r][k] + class.halving_tph))
       }
