@@ -2,16 +2,27 @@
 //
 // This does for each lane what `outcome.of_still_flows` and `targets.judge` do for one setting. It
 // adds up in the same order and precision, so that even a product right at a limit fares the same.
+part proofs/lane_verdicts
+
 import masks { bitmask_x16 }
 import cpu/simd512
-import ./outcome { mass_tolerance }
+import ./model { ending_if_still }
+import ./outcome { mass_tolerance, percent_finer, total }
 import ./rows {
-  Block, RowIndex, WideRow, every_lane, lane_count, row_count, row_size, wide_row_of, zero_wide_row,
+  Block, LaneIndex, RowIndex, WideRow, every_lane, lane_count, row_count, row_size, splits_of,
+  wide_row_of, zero_wide_row,
 }
-import ./targets { Target, Verdict }
+import ./targets { Target, Verdict, meets_every_target }
 
 // Each has a bit for each lane of a row. A lane that's in none of them is unresolved.
 pub data RowVerdicts { on_target: u16 = 0, off_target: u16 = 0, overloaded: u16 = 0 }
+
+// A lane has this verdict, and no other.
+pub spec fn RowVerdicts.gives(self, k: LaneIndex, verdict: Verdict) -> Bool {
+  has_bit(@on_target, k) == (verdict is :on_target)
+    and has_bit(@off_target, k) == (verdict is :off_target)
+    and has_bit(@overloaded, k) == (verdict is :overloaded)
+}
 
 pub data LaneVerdicts { rows: [RowVerdicts; row_count] = [RowVerdicts {}; row_count] }
 
@@ -52,20 +63,50 @@ pub simd fn judge_row(
   capacity_tph: F64,
   targets: [Target],
 ) -> RowVerdicts {
+  require rejects.size == product.size
+  claim every k in 0..row_size {
+    ending = ending_if_still(splits_of(product, rejects, r, k), feed_tph[k], capacity_tph)
+    result.gives(k, ending.verdict(targets))
+  }
+
   simd512.enable()
   var meet_targets = every_lane, coarser = zero_wide_row, sieve = 0
-  for target in targets {
+  for n, target in targets {
+    invariant 0 <= sieve <= product.size
+    invariant every k in 0..row_size {
+      identical(coarser[k], total(splits_of(product, rejects, r, k), :product, 0, sieve))
+    }
+
+    invariant every k in 0..row_size {
+      has_bit(meet_targets, k)
+        == meets_every_target(splits_of(product, rejects, r, k), targets[..n])
+    }
+
+    proof adds_to_total(product, rejects, r, 0, sieve, target.sieve)
+    proof adds_to_total(product, rejects, r, target.sieve, target.sieve, product.size)
     coarser = plus(coarser, product[sieve..target.sieve], r)
     sieve = target.sieve
     finer = plus(zero_wide_row, product[sieve..], r)
     passing = wide_row_of(k => 100.0 * (finer[k] / (finer[k] + coarser[k])))
+    prove every k in 0..row_size {
+      identical(passing[k], percent_finer(splits_of(product, rejects, r, k), :product, sieve))
+    }
+
     meet_targets &= bitmask_x16(k => target.min_passing <= passing[k])
     meet_targets &= bitmask_x16(k => passing[k] <= target.max_passing)
   }
 
+  proof adds_to_total(product, rejects, r, 0, sieve, product.size)
+  proof adds_to_total(product, rejects, r, 0, 0, product.size)
   all_product = plus(coarser, product[sieve..], r)
   all_rejects = plus(zero_wide_row, rejects, r)
   load = wide_row_of(k => feed_tph[k] + all_rejects[k])
+  prove every k in 0..row_size {
+    splits = splits_of(product, rejects, r, k)
+    identical(all_product[k], total(splits, :product, 0, splits.size))
+      and identical(all_rejects[k], total(splits, :rejects, 0, splits.size))
+  }
+
   settled = bitmask_x16(k => load[k] <= capacity_tph)
     & bitmask_x16(k => (all_product[k] - feed_tph[k]).abs() <= mass_tolerance * feed_tph[k])
 
@@ -77,8 +118,12 @@ pub simd fn judge_row(
 }
 
 inline fn plus(start: WideRow, flows: [Block], r: RowIndex) -> WideRow {
+  claim every k in 0..row_size { identical(result[k], added(start[k], flows, r, k)) }
+
   var sum = start
-  for flow in flows {
+  for i, flow in flows {
+    invariant every k in 0..row_size { identical(sum[k], added(start[k], flows[..i], r, k)) }
+
     for k in 0..row_size { sum[k] += F64(flow[r][k]) }
   }
 
