@@ -6,7 +6,7 @@
 // the separator.
 //
 // This is the plain version of lanes.stet. Both have to round every step just as model.stet does.
-import ./mill { dust_share, sections }
+import ./mill { Fall, dust_share, sections }
 import ./model
 import ./outcome { Outcome, Split }
 import ./plant { Plant, Setting }
@@ -27,6 +27,41 @@ pub data Class {
   chips_falls: F32,
 }
 
+fn Class.new(clinker: F64, halving_tph: F64, fall: Fall) -> Class {
+  claim if 0.0 <= clinker <= 1.0 and halving_tph >= 0.0 { result.is_ordinary() }
+  claim if fall.dust == 0.0 and fall.chips == 0.0 { result.catches_all() }
+
+  Class {
+    clinker: F32(clinker),
+    halving_tph: F32(halving_tph),
+    dust_caught: F32(dust_share * (1.0 - fall.dust)),
+    dust_falls: F32(fall.dust),
+    chips_caught: F32((1.0 - dust_share) * (1.0 - fall.chips)),
+    chips_falls: F32(fall.chips),
+  }
+}
+
+pub spec fn Class.catches_all(self) -> Bool { @dust_falls == 0.0 and @chips_falls == 0.0 }
+
+// No number is absurd, and fragments that a class doesn't catch fall past it.
+pub spec fn Class.is_ordinary(self) -> Bool {
+  0.0 <= @clinker <= 1.0
+    and @halving_tph >= 0.0
+    and 0.0 <= @dust_falls <= 1.0
+    and 0.0 <= @chips_falls <= 1.0
+    and 0.0 <= @dust_caught <= 1.0
+    and 0.0 <= @chips_caught <= 1.0
+    and (F64(@dust_caught) + 0.35 * F64(@dust_falls) - 0.35).abs() <= 0.35 * 1e-7
+    and (F64(@chips_caught) + 0.65 * F64(@chips_falls) - 0.65).abs() <= 0.65 * 1e-7
+}
+
+// Rounding can only be bounded for classes like these.
+pub spec fn are_ordinary(classes: [Class]) -> Bool {
+  2 <= classes.size <= 1000
+    and classes[classes.size - 1].catches_all()
+    and every class in classes { class.is_ordinary() }
+}
+
 // A plant, in the form that a pass reads.
 pub type Circuit {
   pub readonly plant: Plant,
@@ -36,18 +71,16 @@ pub type Circuit {
   claim @classes.size >= 2 and @size_factors.size == @classes.size
 
 pub fn Circuit.new(take plant: Plant) -> Circuit {
+  claim identical(result.plant, old plant)
+  claim if (old plant).is_ordinary() { are_ordinary(result.classes) }
+
   falls = mill.falls(plant.sieves)
   classes = List.filled_by(falls.size, i => {
     rate = if i < plant.rates.size { plant.rates[i] } else { 0.0 }
-    Class {
-      // If the mill's power isn't finite, a NaN leaves every setting unresolved.
-      clinker: if plant.mill_kw.is_finite() { F32(plant.clinker[i]) } else { F32.nan() },
-      halving_tph: F32(rate * plant.mill_kw / F64(sections)),
-      dust_caught: F32(dust_share * (1.0 - falls[i].dust)),
-      dust_falls: F32(falls[i].dust),
-      chips_caught: F32((1.0 - dust_share) * (1.0 - falls[i].chips)),
-      chips_falls: F32(falls[i].chips),
-    }
+
+    // If the mill's power isn't finite, a NaN leaves every setting unresolved.
+    clinker = if plant.mill_kw.is_finite() { plant.clinker[i] } else { F64.nan() }
+    Class.new(clinker, rate * plant.mill_kw / F64(sections), falls[i])
   })
 
   size_factors = sieves.grain_sizes(plant.sieves).map(size => plant.separator.size_factor(size))

@@ -62,3 +62,8 @@ test "two sieves are enough to fit" {
   actual = Plant { ..samples.works(), sieves: [200.0, 45.0], clinker: [1.0, 0.0], rates: [0.05] }
   expect fit_plant(lab_of(actual, surveyed, places: 9)).rates[0].is_near(0.05, 1e-4)
 }
+
+// Mass is only proved to be conserved, and the lanes only take their shortcut, in such a plant.
+test "a fitted plant is an ordinary one" (variation: Variation) {
+  expect fit_plant(lab_of(variation.plant(), surveyed, places: 1)).is_ordinary()
+}

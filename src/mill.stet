@@ -18,9 +18,12 @@ const dust_slope = 0.75
 const chip_slope = 4.0
 
 // The shares of the falling dust and chips that are too fine to stay in a class.
-pub data Fall { dust: F64, chips: F64 }
+pub data Fall { dust: F64, chips: F64 } where 0.0 <= dust <= 1.0, 0.0 <= chips <= 1.0
 
 pub fn falls(sieves: Sieves) -> List<Fall> {
+  claim result.size == sieves.size
+  claim result[result.size - 1].dust == 0.0 and result[result.size - 1].chips == 0.0
+
   List.filled_by(sieves.size, i => {
     below = sieves.get(i + 1) else return Fall { dust: 0.0, chips: 0.0 }  // The pan catches it all.
     ratio = below / sieves[i]

@@ -11,6 +11,14 @@ pub data Plant {
   separator: Separator,
 } where clinker.size == sieves.size, rates.size == sieves.size - 1
 
+// Any real plant is.
+pub fn Plant.is_ordinary(self) -> Bool {
+  @sieves.size <= 1000
+    and @clinker.all(share => 0.0 <= share <= 1.0)
+    and @rates.all(rate => 0.0 <= rate <= 1e20)
+    and 0.0 <= @mill_kw <= 1e20
+}
+
 // What the operator chooses.
 pub data Setting { feed_tph: F64, speed_rpm: F64 }
 
