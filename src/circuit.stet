@@ -67,12 +67,14 @@ pub type Circuit {
   pub readonly plant: Plant,
   pub readonly classes: List<Class>,
   pub readonly size_factors: List<F64>,
+  pub readonly is_ordinary: Bool,
 }
+  claim if @is_ordinary { are_ordinary(@classes) }
   claim @classes.size >= 2 and @size_factors.size == @classes.size
 
 pub fn Circuit.new(take plant: Plant) -> Circuit {
   claim identical(result.plant, old plant)
-  claim if (old plant).is_ordinary() { are_ordinary(result.classes) }
+  claim result.is_ordinary == (old plant).is_ordinary()
 
   falls = mill.falls(plant.sieves)
   classes = List.filled_by(falls.size, i => {
@@ -84,7 +86,8 @@ pub fn Circuit.new(take plant: Plant) -> Circuit {
   })
 
   size_factors = sieves.grain_sizes(plant.sieves).map(size => plant.separator.size_factor(size))
-  Circuit { plant, classes, size_factors }
+  is_ordinary = plant.is_ordinary()
+  Circuit { plant, classes, size_factors, is_ordinary }
 }
 
 // Returns how a setting ends. It's `simd` only so that `mul_add` becomes one instruction.

@@ -3,6 +3,7 @@
 // Each lane ends exactly as circuit.stet says that its setting does alone.
 import masks { bitmask_x16 }
 import cpu/simd512
+import ./calm { is_calm, least_tph, most_tph }
 import ./circuit { Circuit, still_tolerance }
 import ./lane_mill
 import ./lane_verdicts { LaneVerdicts, RowVerdicts, judge_row }
@@ -13,7 +14,10 @@ import ./rows {
 import ./targets { Target }
 
 // The share of each class that each lane's separator sends to the product.
-pub type Separators { shares: List<Block> }
+pub type Separators {
+  shares: List<Block>,
+  are_ordinary: Bool,  // Every share is from 0 to 1.
+}
 
 // The speeds are in rpm, and repeat across the lanes.
 pub simd fn Separators.new(circuit: Circuit, speeds: [F64]) -> Separators {
@@ -29,7 +33,13 @@ pub simd fn Separators.new(circuit: Circuit, speeds: [F64]) -> Separators {
     }
   }
 
-  Separators { shares }
+  Separators { shares, are_ordinary: shares.all(block => is_within(block, 0.0, 1.0)) }
+}
+
+inline fn is_within(block: Block, least: F32, most: F32) -> Bool {
+  block.all(
+    row => bitmask_x16(k => least <= row[k]) & bitmask_x16(k => row[k] <= most) == rows.every_lane
+  )
 }
 
 // The lanes' feed rates and flows, which are used for one batch after another.
@@ -38,6 +48,7 @@ pub type Lanes {
   targets: List<Target>,  // from coarse to fine
   exact_feed: [WideRow; row_count],
   feed: Block,
+  is_ordinary: Bool,  // The plant and the feed rates are such that `is_calm` can be trusted.
   first_discharge: List<Block>,
   returned: List<Block>,  // the rejects of the pass before
   rejects: List<Block>,
@@ -51,6 +62,7 @@ pub fn Lanes.new(circuit: Circuit, targets: [Target]) -> Lanes {
     targets: targets.sorted_by(target => target.sieve),
     exact_feed: [rows.zero_wide_row; row_count],
     feed: zero_block,
+    is_ordinary: false,
     first_discharge: empty,
     returned: empty,
     rejects: empty,
@@ -66,6 +78,10 @@ pub fn Lanes.set_feeds(edit self, tph_of_lane: fn(Int) -> F64) {
     @feed[r] = row_of(k => F32(@exact_feed[r][k]))
   }
 
+  @is_ordinary = @circuit.is_ordinary
+    and F32(@circuit.plant.capacity_tph) <= F32(most_tph)
+    and is_within(@feed, F32(least_tph), F32(most_tph))
+
   classes = @circuit.classes
   @returned.fill(zero_block)
   lane_mill.first_section(classes, @feed, @feed, @returned, edit @product, edit @first_discharge)
@@ -78,6 +94,8 @@ pub fn Lanes.set_feeds(edit self, tph_of_lane: fn(Int) -> F64) {
 pub simd fn Lanes.circulate(edit self, separators: Separators, max_passes: Int) -> LaneVerdicts {
   // With `simd512.enable()` here, the sections would be inlined, and have fewer registers.
   capacity_tph = F32(@circuit.plant.capacity_tph)
+  classes = @circuit.classes.size
+  unsure = if @is_ordinary and separators.are_ordinary { 0 } else { rows.every_lane }
 
   // A lane is judged on the pass that ends it. It goes on circulating until the others have ended,
   // but nothing looks at it again, so its neighbors can't affect its verdict.
@@ -92,7 +110,8 @@ pub simd fn Lanes.circulate(edit self, separators: Separators, max_passes: Int) 
     var any_running = u16(0)
     for r in 0..row_count {
       overloaded = running[r] & bitmask_x16(k => next_load[r][k] > capacity_tph)
-      calm = running[r] & calm_lanes(load[r], next_load[r], @feed[r], @rejects.size)
+      calm = running[r]
+        & (unsure | bitmask_x16(k => is_calm(load[r][k], next_load[r][k], @feed[r][k], classes)))
       if (overloaded | calm) != 0 {
         verdicts.rows[r].overloaded |= overloaded
         running[r] &= ~overloaded
@@ -118,19 +137,6 @@ inline fn Lanes.make_pass(edit self, load: Block, shares: [Block]) -> Block {
   lane_mill.first_section(classes, @feed, load, @returned, edit @product, edit @rejects)
   for _ in 1..sections - 1 { lane_mill.middle_section(classes, @product, edit @rejects) }
   lane_mill.last_section(classes, @feed, shares, edit @product, edit @rejects)
-}
-
-// Returns the lanes whose load has changed so little that they may be still, which spares the rest
-// a look at every class. The load can't change by more than the classes do together, apart from
-// rounding. Each load is a sum with an addition for each class, and no flow is negative, so each
-// addition is off by at most half an epsilon of the whole. One more epsilon covers this test's own
-// rounding, and the drift's.
-inline fn calm_lanes(before: Row, after: Row, feed: Row, class_count: Int) -> u16 {
-  rounding = F32(class_count + 1) * F32.epsilon()
-  bitmask_x16(k => {
-    larger = if before[k] > after[k] { before[k] } else { after[k] }
-    (after[k] - before[k]).abs() <= larger.mul_add(rounding, feed[k] * F32(still_tolerance))
-  })
 }
 
 // Gives a verdict to each of a row's running lanes whose flows are still, and returns those lanes.
