@@ -1,11 +1,37 @@
 // What a sweep is asked to do.
 import ./circuit { Circuit }
-import ./grid { Grid, Point }
+import ./grid { Grid, Point, as_float }
+import ./model
 import ./outcome { Outcome }
-import ./targets { Target }
+import ./plant { Setting }
+import ./targets { Target, Verdict }
 
 pub data Job { circuit: Circuit, grid: Grid, targets: List<Target>, max_passes: Int }
 
 pub fn Job.outcome_at(self, point: Point) -> Outcome {
   @circuit.circulate(point.setting(), @max_passes)
+}
+
+// The model's verdict on the setting in a row and a column of the grid.
+pub spec fn Job.verdict_in(self, row: Int, column: Int) -> Verdict {
+  opaque
+
+  if not (0 <= row < @grid.feeds.size() and 0 <= column < @grid.speeds.size()) {
+    return :unresolved
+  }
+
+  setting = Setting {
+    feed_tph: as_float(@grid.feed_of_row(row)),
+    speed_rpm: as_float(@grid.speeds.at(column)),
+  }
+
+  model.trial(@circuit, setting).ending(0, @max_passes).verdict(@targets)
+}
+
+// There's one verdict for each setting, and each is in that setting's place.
+pub spec fn Job.is_answered_by(self, verdicts: [Verdict]) -> Bool {
+  columns = @grid.speeds.size()
+  verdicts.size == @grid.size and every index, verdict in verdicts {
+    verdict == @verdict_in(index / columns, index % columns)
+  }
 }

@@ -26,8 +26,15 @@ pub spec fn RowVerdicts.gives(self, k: LaneIndex, verdict: Verdict) -> Bool {
 
 pub data LaneVerdicts { rows: [RowVerdicts; row_count] = [RowVerdicts {}; row_count] }
 
+pub spec fn LaneVerdicts.gives(self, lane: Int, verdict: Verdict) -> Bool {
+  0 <= lane < lane_count and @rows[lane / row_size].gives(lane % row_size, verdict)
+}
+
 pub fn LaneVerdicts.at(self, lane: Int) -> Verdict {
   require 0 <= lane < lane_count
+  claim every verdict: Verdict {
+    if @gives(lane, verdict) { result == verdict }
+  }
 
   row = @rows[lane / row_size]
   bit = u16(1) << (lane % row_size)
@@ -37,6 +44,10 @@ pub fn LaneVerdicts.at(self, lane: Int) -> Verdict {
 }
 
 pub fn LaneVerdicts.all_are(self, verdict: Verdict) -> Bool {
+  claim if result {
+    every lane in 0..lane_count { @gives(lane, verdict) }
+  }
+
   alike = match verdict {
     :on_target => RowVerdicts { on_target: every_lane }
     :off_target => RowVerdicts { off_target: every_lane }

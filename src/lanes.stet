@@ -16,7 +16,7 @@ import ./rows {
   Block, LaneIndex, RowIndex, WideRow, every_lane_has, lane_of, row_count, row_of, row_size,
   wide_row_of, zero_block,
 }
-import ./targets { Target, Verdict }
+import ./targets { Target, Verdict, are_same }
 
 // The share of each class that each lane's separator sends to the product.
 pub type Separators { pub readonly shares: List<Block>, are_ordinary: Bool }
@@ -88,13 +88,7 @@ pub spec fn Lanes.has_setup_of(self, other: Lanes) -> Bool {
 
 pub fn Lanes.new(circuit: Circuit, targets: [Target]) -> Lanes {
   claim identical(result.circuit, circuit)
-  claim every target in targets {
-    any kept in result.targets { identical(kept, target) }
-  }
-
-  claim every kept in result.targets {
-    any target in targets { identical(kept, target) }
-  }
+  claim are_same(result.targets, targets)
 
   empty = List.filled(circuit.classes.size, zero_block)
   Lanes {

@@ -13,6 +13,16 @@ pub spec fn meets_every_target(splits: [Split], targets: [Target]) -> Bool {
   }
 }
 
+// Their order doesn't matter.
+pub spec fn are_same(these: [Target], those: [Target]) -> Bool {
+  (every this in these {
+    any that in those { identical(this, that) }
+  })
+    and (every that in those {
+      any this in these { identical(this, that) }
+    })
+}
+
 pub fn Target.is_met_by(self, steady: Steady) -> Bool {
   @min_passing <= steady.passing(:product, @sieve) <= @max_passing
 }

@@ -3,6 +3,8 @@
 // A patch is a small rectangle of the grid, with a setting for each lane. A tile is a rectangle of
 // patches, which one core takes, so that it prepares each of their feed rates and speeds just once.
 // A band is a row of tiles, as wide as the grid.
+part proofs/tiles
+
 import parallel
 import ./grid { Grid, Range, as_float }
 import ./job { Job }
@@ -23,19 +25,36 @@ const most_parts = 1024
 data Shape { height: Int, width: Int } where height >= 1, width >= 1
 
 // Some neighboring rows or columns of the grid.
-data Span { start: Int, end: Int }
+data Span { start: Size, end: Size } where start < end
 
 fn Span.size(self) -> Int { @end - @start }
 
 // A patch that hangs over the edge repeats the last row or column in its spare lanes.
-fn Span.nearest(self, index: Int) -> Int { min(index, @end - 1) }
+fn Span.nearest(self, offset: Int) -> Int { min(@start + offset, @end - 1) }
 
-fn nth_span(n: Int, size: Int, total: Int) -> Span {
-  Span { start: n * size, end: min((n + 1) * size, total) }
+// A span is cut into pieces of one size, apart from the last, which may be smaller.
+fn Span.pieces(self, size: Int) -> Int {
+  require size >= 1
+  claim result >= 1 and (result - 1) * size < @size() <= result * size
+
+  @size().ceil_div(size)
 }
+
+fn Span.piece(self, n: Int, size: Int) -> Span {
+  require size >= 1, 0 <= n < @pieces(size)
+  claim result.start == @cut(n, size) and result.end == @cut(n + 1, size)
+  claim result.start == @start + n * size and result.size() <= size
+
+  start = @start + n * size
+  Span { start, end: start + min(size, @end - start) }
+}
+
+spec fn Span.cut(self, n: Int, size: Int) -> Int { min(@start + n * size, @end) }
 
 // Returns every setting's verdict, in the grid's order.
 pub fn try_grid(job: Job) -> Verdicts {
+  claim job.is_answered_by(result.list())
+
   patch = patch_shape(job.grid)
   patches_down = (job.grid.feeds.size() / patch.height / least_bands).clamp(1, most_patches_down)
   tile = Shape { height: patches_down * patch.height, width: patches_across * patch.width }
@@ -67,68 +86,171 @@ fn spread(range: Range, count: Int) -> F64 {
 }
 
 fn try_in_tiles(job: Job, patch: Shape, tile: Shape) -> Verdicts {
-  height = job.grid.feeds.size()
-  parallel.fold(
-    height.ceil_div(tile.height),
-    most_parts,
-    Verdicts.new(),
-    (edit found, n) => add_band(
-      edit found,
-      job,
-      patch,
-      nth_span(n, tile.height, height),
-      tile.width,
-    ),
-    (edit found, take later) => found.append(later),
+  require patch.height * patch.width == lane_count
+  claim job.is_answered_by(result.list())
+
+  rows = Span { start: 0, end: job.grid.feeds.size() }
+  part_height = rows.pieces(tile.height).ceil_div(most_parts) * tile.height
+  parts = parallel.filled_by(
+    rows.pieces(part_height),
+    n => try_rows(job, patch, tile, rows.piece(n, part_height)),
   )
-}
 
-fn add_band(edit found: Verdicts, job: Job, patch: Shape, band: Span, tile_width: Int) {
-  width = job.grid.speeds.size()
-  tiles = parallel.filled_by(width.ceil_div(tile_width), n => {
-    try_tile(job, patch, band, nth_span(n, tile_width, width))
-  })
+  spec columns = all_columns(job)
+  var found = Verdicts.new()
+  for n, part in parts {
+    invariant found.list() == area(job, 0, rows.cut(n, part_height), columns)
 
-  for row in 0..band.size() {
-    for n, tile in tiles {
-      columns = nth_span(n, tile_width, width).size()
-      found.add_part(tile, row * columns, (row + 1) * columns)
-    }
+    proof areas_join(job, 0, rows.cut(n, part_height), rows.cut(n + 1, part_height), columns)
+    found.append(part)
   }
+
+  proof whole_area_answers(job)
+  found
 }
 
-// Returns the tile's verdicts, row by row.
-fn try_tile(job: Job, patch: Shape, band: Span, columns: Span) -> Verdicts {
-  separators = List.filled_by(columns.size().ceil_div(patch.width), n => {
-    left = columns.start + n * patch.width
-    speeds = List.filled_by(patch.width, k => job.grid.speeds.at(columns.nearest(left + k)))
-    Separators.new(job.circuit, speeds.map(as_float))
-  })
+fn try_rows(job: Job, patch: Shape, tile: Shape, rows: Span) -> Verdicts {
+  proved require patch.height * patch.width == lane_count and rows.end <= job.grid.feeds.size()
+  claim result.list() == area(job, rows.start, rows.end, all_columns(job))
 
-  var found = Verdicts.new(), flows = Lanes.new(job.circuit, job.targets)
-  for top in band.start..band.end by patch.height {
-    rates = List.filled_by(patch.height, k => as_float(job.grid.feed_of_row(band.nearest(top + k))))
-    flows.set_feeds(lane => rates[lane / patch.width])
-    patches = separators.map(at_speeds => flows.circulate(at_speeds, job.max_passes))
-    inside = Shape { height: min(patch.height, band.end - top), width: columns.size() }
-    add_patches(edit found, patches, patch.width, inside)
+  var found = Verdicts.new()
+  for n in 0..rows.pieces(tile.height) {
+    invariant found.list() == area(job, rows.start, rows.cut(n, tile.height), all_columns(job))
+
+    band = rows.piece(n, tile.height)
+    proof areas_join(job, rows.start, band.start, band.end, all_columns(job))
+    add_band(edit found, job, patch, band, tile.width)
   }
 
   found
 }
 
+fn add_band(edit found: Verdicts, job: Job, patch: Shape, band: Span, tile_width: Int) {
+  proved require patch.height * patch.width == lane_count and band.end <= job.grid.feeds.size()
+  proved require tile_width >= 1
+  claim found.list() == old found.list() + area(job, band.start, band.end, all_columns(job))
+
+  columns = all_columns(job)
+  tiles = parallel.filled_by(columns.pieces(tile_width), n => {
+    try_tile(job, patch, band, columns.piece(n, tile_width))
+  })
+
+  for row in 0..band.size() {
+    invariant found.list() == old found.list() + area(job, band.start, band.start + row, columns)
+
+    spec above = found.list()
+    for n, tile in tiles {
+      invariant found.list() == above + line(job, band.start + row, 0, columns.cut(n, tile_width))
+
+      piece = columns.piece(n, tile_width)
+      proof line_of_area(job, band.start, band.end, piece, row)
+      proof lines_join(job, band.start + row, 0, piece.start, piece.end)
+      found.add_part(tile, row * piece.size(), (row + 1) * piece.size())
+    }
+  }
+}
+
+fn all_columns(job: Job) -> Span { Span { start: 0, end: job.grid.speeds.size() } }
+
+// Returns the tile's verdicts, row by row.
+fn try_tile(job: Job, patch: Shape, band: Span, columns: Span) -> Verdicts {
+  proved require patch.height * patch.width == lane_count
+  proved require band.end <= job.grid.feeds.size() and columns.end <= job.grid.speeds.size()
+  claim result.list() == area(job, band.start, band.end, columns)
+
+  separators = List.filled_by(columns.pieces(patch.width), n => {
+    separators_for(job, columns.piece(n, patch.width), patch.width)
+  })
+
+  var found = Verdicts.new(), flows = Lanes.new(job.circuit, job.targets)
+  for strip in 0..band.pieces(patch.height) {
+    invariant is_set_up(flows, job)
+    invariant found.list() == area(job, band.start, band.cut(strip, patch.height), columns)
+
+    rows = band.piece(strip, patch.height)
+    feed(edit flows, job, rows, patch)
+
+    var patches = List<LaneVerdicts>()
+    for n, at_speeds in separators {
+      invariant is_set_up(flows, job)
+        and flows.is_fed()
+        and has_feeds(flows.exact_feed, job, rows, patch.width)
+      invariant patches.size == n
+      invariant every m, tried in patches {
+        is_patch(tried, job, rows, columns.piece(m, patch.width), patch.width)
+      }
+
+      spec batch = flows.batch(at_speeds)
+      tried = flows.circulate(at_speeds, job.max_passes)
+      proof lanes_make_patch(tried, batch, job, rows, columns.piece(n, patch.width), patch)
+      patches.push(tried)
+    }
+
+    proof areas_join(job, band.start, rows.start, rows.end, columns)
+    add_patches(edit found, patches, patch.width, rows, columns, proof_only(job))
+  }
+
+  found
+}
+
+// The speeds repeat in each row of the patch.
+fn separators_for(job: Job, columns: Span, patch_width: Int) -> Separators {
+  proved require patch_width >= 1 and columns.end <= job.grid.speeds.size()
+  claim has_speeds(result.shares, job, columns, patch_width)
+
+  speeds = List.filled_by(patch_width, k => as_float(job.grid.speeds.at(columns.nearest(k))))
+  Separators.new(job.circuit, speeds)
+}
+
+// Each row of the patch has one feed rate.
+fn feed(edit flows: Lanes, job: Job, rows: Span, patch: Shape) {
+  proved require patch.height * patch.width == lane_count and rows.end <= job.grid.feeds.size()
+  claim flows.is_fed() and flows.has_setup_of(old flows)
+  claim has_feeds(flows.exact_feed, job, rows, patch.width)
+
+  rates = List.filled_by(patch.height, k => as_float(job.grid.feed_of_row(rows.nearest(k))))
+  flows.set_feeds(lane => rates[lane / patch.width])
+}
+
 // Adds the verdicts of patches that lie side by side, leaving out the spare lanes.
-fn add_patches(edit found: Verdicts, patches: [LaneVerdicts], patch_width: Int, inside: Shape) {
+fn add_patches(
+  edit found: Verdicts,
+  patches: [LaneVerdicts],
+  patch_width: Int,
+  rows: Span,
+  columns: Span,
+  job: ProofOnly<Job>,
+) {
+  proved require patch_width >= 1 and patches.size == columns.pieces(patch_width)
+  proved require every n, patch in patches {
+    is_patch(patch, job, rows, columns.piece(n, patch_width), patch_width)
+  }
+
+  claim found.list() == old found.list() + area(job, rows.start, rows.end, columns)
+
   first = patches[0].at(0)
   if patches.all(patch => patch.all_are(first)) {
-    found.add(first, inside.height * inside.width)
+    proof patches_are_alike(patches, patch_width, job, rows, columns, first)
+    found.add(first, rows.size() * columns.size())
     return
   }
 
-  for row in 0..inside.height {
+  for row in 0..rows.size() {
+    invariant found.list() == old found.list() + area(job, rows.start, rows.start + row, columns)
+
+    spec above = found.list()
     for n, patch in patches {
-      for k in 0..nth_span(n, patch_width, inside.width).size() {
-        found.add(patch.at(row * patch_width + k), 1)
+      invariant found.list()
+        == above + line(job, rows.start + row, columns.start, columns.cut(n, patch_width))
+
+      piece = columns.piece(n, patch_width)
+      for k in 0..piece.size() {
+        invariant found.list()
+          == above + line(job, rows.start + row, columns.start, piece.start + k)
+
+        verdict = patch.at(row * patch_width + k)
+        prove verdict == job.verdict_in(rows.start + row, piece.start + k)
+        found.add(verdict, 1)
       }
     }
   }
