@@ -1,15 +1,18 @@
 // What a sweep is asked to do.
 import ./circuit { Circuit }
-import ./grid { Grid, Point, as_float }
+import ./grid { Grid, Point }
 import ./model
 import ./outcome { Outcome }
-import ./plant { Setting }
 import ./targets { Target, Verdict }
 
 pub data Job { circuit: Circuit, grid: Grid, targets: List<Target>, max_passes: Int }
 
 pub fn Job.outcome_at(self, point: Point) -> Outcome {
   @circuit.circulate(point.setting(), @max_passes)
+}
+
+pub spec fn Job.ending_at(self, point: Point) -> model.Ending {
+  model.trial(@circuit, point.setting()).ending(0, @max_passes)
 }
 
 // The model's verdict on the setting in a row and a column of the grid.
@@ -20,12 +23,8 @@ pub spec fn Job.verdict_in(self, row: Int, column: Int) -> Verdict {
     return :unresolved
   }
 
-  setting = Setting {
-    feed_tph: as_float(@grid.feed_of_row(row)),
-    speed_rpm: as_float(@grid.speeds.at(column)),
-  }
-
-  model.trial(@circuit, setting).ending(0, @max_passes).verdict(@targets)
+  point = Point { feed_tph: @grid.feed_of_row(row), speed_rpm: @grid.speeds.at(column) }
+  @ending_at(point).verdict(@targets)
 }
 
 // There's one verdict for each setting, and each is in that setting's place.

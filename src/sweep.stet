@@ -4,17 +4,46 @@
 // gives the same flows to the last bit.
 import ./grid { Point, as_float, is_preferred }
 import ./job { Job }
-import ./outcome { Steady }
+import ./outcome { Steady, is_balanced, load_of }
 import ./targets { judge, meets_every_target }
 import ./tiles
 import ./verdicts { Verdicts, start_of, unpacked, unpacks_in_order }
 
 pub type Sweep { pub readonly job: Job, pub readonly verdicts: Verdicts }
-  where verdicts.size() == job.grid.size
+  claim @verdicts.list().size == @job.grid.size
+  claim @job.is_answered_by(@verdicts.list())
 
 pub fn run(take job: Job) -> Sweep {
+  claim identical(result.job, old job)
+
   verdicts = tiles.try_grid(job)
   Sweep { job, verdicts }
+}
+
+// Each setting has the verdict that it would get alone, whatever else is in the grid.
+pub proof fn verdict_is_as_alone(swept: Sweep, index: Int) {
+  require 0 <= index < swept.job.grid.size
+
+  spec job = swept.job
+  claim swept.verdicts.list()[index] == judge(job.outcome_at(job.grid.point(index)), job.targets)
+}
+
+// None is settled unless its flows balance its own feed, within the plant's capacity. One that has
+// settled is on target exactly when it meets every target.
+pub proof fn settled_is_sound(swept: Sweep, index: Int) {
+  require 0 <= index < swept.job.grid.size
+
+  spec job = swept.job
+  spec point = job.grid.point(index)
+  spec verdict = swept.verdicts.list()[index]
+  claim if verdict is :on_target | :off_target {
+    job.outcome_at(point) is :settled(steady)
+      and is_balanced(steady.splits, as_float(point.feed_tph))
+      and load_of(steady.splits, as_float(point.feed_tph)) <= job.circuit.plant.capacity_tph
+      and (verdict is :on_target) == meets_every_target(steady.splits, job.targets)
+  }
+
+  verdict_is_as_alone(swept, index)
 }
 
 // The settled count includes those that are on target.
@@ -69,9 +98,10 @@ pub fn Sweep.best(self, limit: Int) -> List<Pick> {
       and meets_every_target(pick.steady.splits, @job.targets)
   }
 
-  // Its flows balance its own feed rate, and are within the plant's capacity.
+  // Its flows are its own setting's, so they balance its feed, within the plant's capacity.
   claim every pick in result {
     pick.steady.is_for(as_float(pick.point.feed_tph), @job.circuit.plant.capacity_tph)
+      and @job.ending_at(pick.point).matches(:settled(pick.steady))
   }
 
   // As many as possible are listed, in order.
@@ -90,11 +120,25 @@ pub fn Sweep.best(self, limit: Int) -> List<Pick> {
   indexes.map(index => @pick(index))
 }
 
+// No output is lost: a setting that would be on target alone is never better than the recommended.
+pub proof fn nothing_better_is_missed(swept: Sweep, index: Int, limit: Int) {
+  require 0 <= index < swept.job.grid.size, limit >= 1
+
+  spec point = swept.job.grid.point(index)
+  spec picks = swept.best(limit)
+  claim if judge(swept.job.outcome_at(point), swept.job.targets) is :on_target {
+    picks.size > 0 and not is_preferred(point, picks[0].point)
+  }
+
+  verdict_is_as_alone(swept, index)
+}
+
 fn Sweep.pick(self, index: Size) -> Pick {
   require index < @job.grid.size
   claim result.index == index and result.point == @job.grid.point(index)
   claim meets_every_target(result.steady.splits, @job.targets)
   claim result.steady.is_for(as_float(result.point.feed_tph), @job.circuit.plant.capacity_tph)
+  claim @job.ending_at(result.point).matches(:settled(result.steady))
 
   point = @job.grid.point(index)
   ended = @job.outcome_at(point)
