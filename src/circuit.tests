@@ -1,5 +1,5 @@
 import ./plain
-import ./samples { Variation, setting_of }
+import ./samples { Stack, Variation, setting_of }
 
 const enough_passes = 2000
 
@@ -28,6 +28,13 @@ fn expect_plain_outcome(plant: Plant, chosen: Setting, ended: Outcome) {
 
 test "it agrees with the plain model" (variation: Variation, choices: [(u8, u8); 16]) {
   plant = variation.plant()
+  for chosen in choices.map(setting_of) {
+    expect_plain_outcome(plant, chosen, run_alone(plant, chosen))
+  }
+}
+
+test "it agrees with the plain model with 15 to 30 sieves" (stack: Stack, choices: [(u8, u8); 4]) {
+  plant = stack.plant()
   for chosen in choices.map(setting_of) {
     expect_plain_outcome(plant, chosen, run_alone(plant, chosen))
   }

@@ -1,6 +1,6 @@
 import ./plant { Plant, Setting }
 import ./rows { lane_count }
-import ./samples { Variation, cement, setting_of }
+import ./samples { Stack, Variation, cement, setting_of }
 import ./targets { Verdict, judge }
 
 // Expects each lane to end as its setting does alone, and returns the verdicts. The settings repeat
@@ -37,13 +37,29 @@ test "a lane's verdict doesn't depend on its neighbors" (
   _ = verdicts_of(variation.plant(), choices.map(setting_of), max_passes: max_passes)
 }
 
-// A limit that's exactly the plain version's result is missed if a lane is off by one bit.
+test "a lane's verdict doesn't depend on its neighbors, with 15 to 30 sieves" (
+  stack: Stack,
+  choices: [(u8, u8); 19],
+  max_passes: u8,
+) {
+  wanted: List<Target> = [Target { sieve: stack.sieves * 3 / 4, min_passing: 85.0 }]
+  _ = verdicts_of(stack.plant(), choices.map(setting_of), wanted, max_passes)
+}
+
 test "a lane has the same product and load as its setting alone, to the last bit" (
   variation: Variation,
   choice: (u8, u8),
   at: u8,
 ) {
-  plant = variation.plant()
+  expect_same_bits(variation.plant(), choice, at)
+}
+
+test "it has the same bits with 15 to 30 sieves" (stack: Stack, choice: (u8, u8), at: u8) {
+  expect_same_bits(stack.plant(), choice, at)
+}
+
+// A limit that's exactly the plain version's result is missed if a lane is off by one bit.
+fn expect_same_bits(plant: Plant, choice: (u8, u8), at: u8) {
   setting = Setting { ..setting_of(choice), feed_tph: 10.0 + 0.3 * F64(choice.0) }
   :settled(steady) = Circuit.new(plant).circulate(setting, 2000) else return
 
@@ -86,12 +102,35 @@ test "a plant with absurd numbers ends in the lanes as it does alone" {
   _ = verdicts_of(plant, settings, max_passes: 50)
 }
 
-// The lanes only look for still flows once the load is calm, so that mustn't come a pass late.
 test "a lane settles on the very pass that its setting does alone" (
   variation: Variation,
   choice: (u8, u8),
 ) {
-  plant = variation.plant()
+  expect_same_last_pass(variation.plant(), choice)
+}
+
+test "it settles on that very pass with 15 to 30 sieves" (stack: Stack, choice: (u8, u8)) {
+  expect_same_last_pass(stack.plant(), choice)
+}
+
+test "it settles on that very pass without the shortcut" (stack: Stack, choice: (u8, u8)) {
+  expect_same_last_pass(Plant { ..stack.plant(), capacity_tph: 1e30 }, choice)
+}
+
+// The proofs would hold, and the sweep would only be slower, if the shortcut were never taken.
+test "the shortcut is taken for a real plant, and not for absurd numbers" (stack: Stack) {
+  whole = Circuit.new(stack.plant())
+  var batch = Lanes.new(whole, [])
+  batch.set_feeds(lane => if lane == 77 { 0.001 } else { 9e15 })
+  expect batch.is_ordinary and Separators.new(whole, [0.001, 900.0, 9e15]).are_ordinary
+  expect not is_calm(200.0, 200.01, 100.0, stack.sieves)
+
+  batch.set_feeds(lane => if lane == 77 { 1e30 } else { 90.0 })
+  expect not batch.is_ordinary and not Separators.new(whole, [900.0, F64.nan()]).are_ordinary
+}
+
+// The lanes only look for still flows once the load is calm, so that mustn't come a pass late.
+fn expect_same_last_pass(plant: Plant, choice: (u8, u8)) {
   setting = Setting { ..setting_of(choice), feed_tph: 10.0 + 0.3 * F64(choice.0) }
   whole = Circuit.new(plant)
   passes =

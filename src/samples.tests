@@ -4,6 +4,7 @@ import ./lab { Lab, Passing, Survey }
 import ./plain
 import ./plant { Plant, Setting }
 import ./separator { Separator }
+import ./sieves
 import ./targets { Target, Verdict }
 import ./verdicts { Verdicts }
 
@@ -43,11 +44,42 @@ pub fn Variation.plant(self) -> Plant {
     ..base,
     clinker: List.filled_by(7, i => F64(@clinker[i] + Int(i == 0)) / parts),
     rates: List.filled_by(6, i => base.rates[i] * (0.5 + F64(@rates[i]) / 8.0)),
-    separator: Separator {
-      ..base.separator,
-      sharpness: 1.0 + F64(@sharpness) / 3.0,
-      bypass: F64(@bypass) / 30.0,
-    },
+    separator: separator_of(@sharpness, @bypass),
+  }
+}
+
+// How a generated plant with a real lab's stack differs from the works. Its sieves are unevenly
+// spaced, from 25 mm down to 5 microns.
+pub data Stack {
+  sieves: Int where 15 <= it <= 30,
+  gaps: [Knob; 30],
+  rates: [Knob; 30],
+  clinker: [Knob; 30],
+  sharpness: Knob,
+  bypass: Knob,
+}
+
+pub fn Stack.plant(self) -> Plant {
+  steps = List.filled_by(@sieves, i => F64(8 * i + @gaps[..i].sum()))
+  openings = steps.map(step => sieves.Positive(25_000.0 * 0.0002.pow(step / steps[@sieves - 1])))
+  parts = F64(@clinker[..@sieves].sum() + 1)
+  Plant {
+    ..works(),
+    sieves: openings,
+    clinker: List.filled_by(@sieves, i => F64(@clinker[i] + Int(i == 0)) / parts),
+    rates: List.filled_by(
+      @sieves - 1,
+      i => 0.004 * openings[i].pow(0.7) * (0.5 + F64(@rates[i]) / 8.0),
+    ),
+    separator: separator_of(@sharpness, @bypass),
+  }
+}
+
+fn separator_of(sharpness: Knob, bypass: Knob) -> Separator {
+  Separator {
+    ..works().separator,
+    sharpness: 1.0 + F64(sharpness) / 3.0,
+    bypass: F64(bypass) / 30.0,
   }
 }
 

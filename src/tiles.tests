@@ -25,6 +25,14 @@ test "tiles that end alike throughout join up with those that don't" {
   expect list_of(found).has(each(Verdict.on_target, :off_target, :overloaded))
 }
 
+test "a grid with more bands than parts gives each part several" {
+  set_time_limit(120s)
+  job = Job { ..job_of("200:405:0.1", "300"), max_passes: 1 }
+  found = try_in_tiles(job, Shape { height: 1, width: 128 }, Shape { height: 1, width: 128 })
+  expect job.grid.size > 2 * most_parts and found.runs.size == 2
+  expect list_of(found) == one_by_one(job)
+}
+
 test "a generated grid gets the verdicts of its settings alone" (
   variation: Variation,
   feeds: (u8, u8),

@@ -3,6 +3,7 @@
 set -eu
 
 works=$(dirname "$0")/../examples/works.json
+thirty=$(dirname "$0")/thirty_sieves.json
 
 # Runs the program, saves what it prints in the files out and err, and checks its exit code.
 expect_exit() {
@@ -37,6 +38,12 @@ cmp first out
 expect_exit 0 "$works" --feed 60:160:0.01 --speed 600:1600:0.1
 expect_text out 'Tried 100,020,001 settings: 43,033,316 settled (23,848,447 on target), '
 [ "$(cksum < out)" = '701663902 382355' ] || { echo "the fine grid's report has changed"; exit 1; }
+
+# Thirty sieves, which is where the lanes' rounding is largest. With so few passes, a lane that
+# settled a pass late would move the edge of the unresolved settings.
+expect_exit 0 "$thirty" --feed 60:160:0.05 --speed 600:1600:0.5 --max-passes 25
+expect_text out '950,186 settled (468,166 on target), 2,277,552 overloaded, 776,263 unresolved.'
+[ "$(cksum < out)" = '2737240130 133903' ] || { echo "the report for 30 sieves has changed"; exit 1; }
 
 # The winner meets its targets when it's run alone, and no speed does at the next feed rate up.
 expect_exit 0 "$works" --feed 99.8 --speed 1131
