@@ -35,6 +35,8 @@ fn balance(survey: Survey) -> Balance {
 }
 
 pub fn fit_plant(lab: Lab) -> Plant {
+  claim identical(result.capacity_tph, lab.capacity_tph) and identical(result.sieves, lab.sieves)
+
   balances = lab.surveys.map(balance)
   clinker = List.filled_by(lab.sieves.size, i => mean(lab.surveys, survey => survey.clinker[i]))
   Plant {

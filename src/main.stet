@@ -40,6 +40,11 @@ Options is cli.Cli {
 data Study { text: Text, swept: Sweep, has_recommendation: Bool }
 
 fn study(results: Lab, settings: Grid, options: Options) -> Study {
+  // The sweep's claims are about its job, which has to be the one that was asked for.
+  claim result.swept.job.grid == settings and result.swept.job.max_passes == options.max_passes
+  claim identical(result.swept.job.targets, results.targets)
+  claim identical(result.swept.job.circuit.plant.capacity_tph, results.capacity_tph)
+
   plant = fit.fit_plant(results)
   swept = sweep.run(Job {
     circuit: Circuit.new(plant),
