@@ -41,6 +41,7 @@ pub proof fn still_is_calm(trial: Trial, pass: Int) {
     trial.classes.size,
   )
 
+  // The bound needs the flows to be in range both before the pass and after it.
   stays_in_range(trial, pass)
   stays_in_range(trial, pass + 1)
   loads_are_calm(F32(trial.feed_tph), trial.before(pass), trial.before(pass + 1))

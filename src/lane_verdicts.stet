@@ -83,7 +83,6 @@ pub simd fn judge_row(
   simd512.enable()
   var meet_targets = every_lane, coarser = zero_wide_row, sieve = 0
   for n, target in targets {
-    invariant 0 <= sieve <= product.size
     invariant every k in 0..row_size {
       identical(coarser[k], total(splits_of(product, rejects, r, k), :product, 0, sieve))
     }
@@ -132,9 +131,7 @@ inline fn plus(start: WideRow, flows: [Block], r: RowIndex) -> WideRow {
   claim every k in 0..row_size { identical(result[k], added(start[k], flows, r, k)) }
 
   var sum = start
-  for i, flow in flows {
-    invariant every k in 0..row_size { identical(sum[k], added(start[k], flows[..i], r, k)) }
-
+  for flow in flows {
     for k in 0..row_size { sum[k] += F64(flow[r][k]) }
   }
 

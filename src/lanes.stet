@@ -38,14 +38,8 @@ pub simd fn Separators.new(circuit: Circuit, speeds: [F64]) -> Separators {
   var shares = List.filled(circuit.size_factors.size, zero_block)
   spec size = circuit.classes.size
   for r in 0..row_count {
-    invariant shares.size == size
-    invariant every i in 0..size {
-      every q in 0..r { has_shares(shares[i][q], circuit, speeds, i, q) }
-    }
-
     speed_factors = wide_row_of(k => factors[(r * row_size + k) % factors.size])
     for i, size_factor in circuit.size_factors {
-      invariant shares.size == size
       invariant every j in 0..size {
         every q in 0..(if j < i { r + 1 } else { r }) {
           has_shares(shares[j][q], circuit, speeds, j, q)

@@ -107,11 +107,7 @@ fn total_product(splits: [Split]) -> F64 {
   claim identical(result, total(splits, :product, 0, splits.size))
 
   var sum = 0.0
-  for class, split in splits {
-    invariant identical(sum, total(splits, :product, 0, class))
-
-    sum += F64(split.product)
-  }
+  for split in splits { sum += F64(split.product) }
 
   sum
 }
@@ -120,11 +116,7 @@ fn total_rejects(splits: [Split]) -> F64 {
   claim identical(result, total(splits, :rejects, 0, splits.size))
 
   var sum = 0.0
-  for class, split in splits {
-    invariant identical(sum, total(splits, :rejects, 0, class))
-
-    sum += F64(split.rejects)
-  }
+  for split in splits { sum += F64(split.rejects) }
 
   sum
 }

@@ -63,8 +63,6 @@ pub fn Sweep.counts(self) -> Counts {
       == unpacked(@verdicts.runs[..i]).count(verdict => verdict is :on_target | :off_target)
     invariant counts.overloaded
       == unpacked(@verdicts.runs[..i]).count(verdict => verdict is :overloaded)
-    invariant counts.unresolved
-      == unpacked(@verdicts.runs[..i]).count(verdict => verdict is :unresolved)
     invariant counts.on_target
       == unpacked(@verdicts.runs[..i]).count(verdict => verdict is :on_target)
 

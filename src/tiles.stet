@@ -144,7 +144,6 @@ fn add_band(edit found: Verdicts, job: Job, patch: Shape, band: Span, tile_width
 
       piece = columns.piece(n, tile_width)
       proof line_of_area(job, band.start, band.end, piece, row)
-      proof lines_join(job, band.start + row, 0, piece.start, piece.end)
       found.add_part(tile, row * piece.size(), (row + 1) * piece.size())
     }
   }
@@ -164,7 +163,6 @@ fn try_tile(job: Job, patch: Shape, band: Span, columns: Span) -> Verdicts {
 
   var found = Verdicts.new(), flows = Lanes.new(job.circuit, job.targets)
   for strip in 0..band.pieces(patch.height) {
-    invariant is_set_up(flows, job)
     invariant found.list() == area(job, band.start, band.cut(strip, patch.height), columns)
 
     rows = band.piece(strip, patch.height)
@@ -172,10 +170,7 @@ fn try_tile(job: Job, patch: Shape, band: Span, columns: Span) -> Verdicts {
 
     var patches = List<LaneVerdicts>()
     for n, at_speeds in separators {
-      invariant is_set_up(flows, job)
-        and flows.is_fed()
-        and has_feeds(flows.exact_feed, job, rows, patch.width)
-      invariant patches.size == n
+      // Each patch so far has the verdicts of its own rows and columns.
       invariant every m, tried in patches {
         is_patch(tried, job, rows, columns.piece(m, patch.width), patch.width)
       }
@@ -236,8 +231,6 @@ fn add_patches(
   }
 
   for row in 0..rows.size() {
-    invariant found.list() == old found.list() + area(job, rows.start, rows.start + row, columns)
-
     spec above = found.list()
     for n, patch in patches {
       invariant found.list()
@@ -249,7 +242,6 @@ fn add_patches(
           == above + line(job, rows.start + row, columns.start, piece.start + k)
 
         verdict = patch.at(row * patch_width + k)
-        prove verdict == job.verdict_in(rows.start + row, piece.start + k)
         found.add(verdict, 1)
       }
     }

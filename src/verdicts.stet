@@ -83,16 +83,11 @@ pub fn Verdicts.add(edit self, verdict: Verdict, count: Int) {
   require count >= 1
   claim @list() == old @list() + repeated(count, verdict)
 
-  spec before = self
-  proof unpacks_in_order(self, @runs.size)
   end = @size() + count
   if @runs.last()?.verdict == verdict {
     @runs[@runs.size - 1].end = end
-    prove @runs[..@runs.size - 1] == before.runs[..@runs.size - 1]
-    proof unpacks_in_order(before, @runs.size - 1)
   } else {
     @runs.push(Run { end, verdict })
-    prove @runs[..@runs.size - 1] == before.runs
   }
 }
 
@@ -106,12 +101,10 @@ pub fn Verdicts.add_part(edit self, other: Verdicts, from: Int, to: Int) {
   for i, run in other.runs[first..] {
     invariant from <= at <= to and @list() == old @list() + other.list()[from..at]
     invariant at == to or start_of(other.runs, first + i) <= at
-    invariant at == to or first + i < other.runs.size and at < other.runs[first + i].end
 
     if at == to { break }
     proof run_is_in_list(other, first + i)
     end = min(run.end, to)
-    prove other.list()[from..end] == other.list()[from..at] + repeated(end - at, run.verdict)
     @add(run.verdict, end - at)
     at = end
   }

@@ -81,7 +81,6 @@ proof fn stays_in_range(trial: Trial, pass: Int) {
     stays_in_range(trial, pass - 1)
     no_reject_is_negative(trial.classes, trial.shares, feed, trial.before(pass - 1))
     load_grows(feed, trial.before(pass).flows, size)
-    prove not trial.overloads(pass - 1)
   }
 }
 
@@ -97,10 +96,6 @@ proof fn slack_grows(count: Int, larger: F32) {
   require 0 <= count <= 1000, F32(least_tph) <= larger <= F32(most_tph)
   claim 0.0 <= slack(count, larger) <= 1e-3 * F64(larger)
   claim slack(count, larger) + 1.1924e-7 * F64(larger) <= slack(count + 1, larger) <= 1e21
-
-  spec unit = 1.1925e-7 * F64(larger)
-  prove identical(F64(count + 1), F64(count) + 1.0)
-  prove F64(count) * unit + 0.99999 * unit <= (F64(count) + 1.0) * unit
 }
 
 proof fn stay_close(

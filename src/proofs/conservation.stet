@@ -306,8 +306,6 @@ proof fn roundings_add_up(
   spec rounding = 2e-6 * count * inlet + 1e-33
   claim outlet <= inlet + rounding and (not is_all or inlet <= outlet + rounding)
 
-  little_is_gained(inlet, first, count, is_all)
-  little_is_gained(first, second, count, is_all)
   prove count * 6.2e-7 * first <= count * 6.3e-7 * inlet + 1e-35
   prove count * 6.2e-7 * second <= count * 6.3e-7 * inlet + 1e-35
 }

@@ -25,11 +25,6 @@ spec fn area(job: Job, top: Int, bottom: Int, columns: Span) -> [Verdict] {
   area(job, top, bottom - 1, columns) + line(job, bottom - 1, columns.start, columns.end)
 }
 
-proof fn lines_join(job: Job, row: Int, from: Int, at: Int, to: Int) {
-  require from <= at <= to
-  claim line(job, row, from, at) + line(job, row, at, to) == line(job, row, from, to)
-}
-
 proof fn areas_join(job: Job, top: Int, at: Int, bottom: Int, columns: Span) {
   require top <= at <= bottom
   claim area(job, top, at, columns) + area(job, at, bottom, columns)
@@ -56,7 +51,6 @@ proof fn line_of_area(job: Job, top: Int, bottom: Int, columns: Span, row: Int) 
   claim all[row * width..(row + 1) * width] == line(job, top + row, columns.start, columns.end)
 
   area_size(job, top, top + row, columns)
-  areas_join(job, top, top + row + 1, bottom, columns)
 }
 
 proof fn whole_area_answers(job: Job) {
@@ -70,12 +64,7 @@ proof fn whole_area_answers(job: Job) {
     all[index] == job.verdict_in(index / width, index % width)
   } by {
     line_of_area(job, 0, height, all_columns(job), index / width)
-    prove all[index] == line(job, index / width, 0, width)[index % width]
   }
-}
-
-spec fn is_set_up(flows: Lanes, job: Job) -> Bool {
-  identical(flows.circuit, job.circuit) and are_same(flows.targets, job.targets)
 }
 
 spec fn has_feeds(feed_tph: [WideRow; row_count], job: Job, rows: Span, patch_width: Int) -> Bool {
@@ -141,16 +130,6 @@ proof fn lane_has_setting(
   }
 
   prove identical(batch.trial(lane / row_size, lane % row_size), model.trial(job.circuit, setting))
-  same_targets_agree(
-    model.trial(job.circuit, setting).ending(0, job.max_passes),
-    batch.targets,
-    job.targets,
-  )
-}
-
-proof fn same_targets_agree(ending: model.Ending, these: [Target], those: [Target]) {
-  require are_same(these, those)
-  claim ending.verdict(these) == ending.verdict(those)
 }
 
 spec fn is_for(batch: Batch, job: Job) -> Bool {
@@ -209,10 +188,8 @@ proof fn patches_are_alike(
   } by {
     spec n = (column - columns.start) / patch_width
     spec k = (column - columns.start) % patch_width
-    prove n < patches.size
     prove k < columns.piece(n, patch_width).size()
       and columns.piece(n, patch_width).start + k == column
-    prove patches[n].gives((row - rows.start) * patch_width + k, job.verdict_in(row, column))
   }
 
   area_is_alike(job, rows.start, rows.end, columns, verdict)
