@@ -5,30 +5,14 @@
 // half an epsilon of the whole. One more epsilon covers this test's own rounding, and the drift's.
 part proofs/calm
 
-import ./circuit { are_ordinary, still_tolerance }
-import ./conservation { are_within, none_is_negative }
+import ./circuit { still_tolerance }
+import ./conservation { is_ordinary, is_running, stays_in_range }
 import ./model { Trial }
-
-// No real feed or capacity is outside these, in t/h.
-pub const least_tph = 1e-4
-pub const most_tph = 1e20
 
 pub inline fn is_calm(before: F32, after: F32, feed: F32, class_count: Int) -> Bool {
   rounding = F32(class_count + 1) * F32.epsilon()
   larger = if before > after { before } else { after }
   (after - before).abs() <= larger.mul_add(rounding, feed * F32(still_tolerance))
-}
-
-// The test can only be trusted in such a trial.
-pub spec fn is_ordinary(trial: Trial) -> Bool {
-  are_ordinary(trial.classes)
-    and are_within(trial.shares, 1.0)
-    and F32(least_tph) <= F32(trial.feed_tph) <= F32(most_tph)
-    and F32(trial.capacity_tph) <= F32(most_tph)
-}
-
-pub spec fn is_running(trial: Trial, pass: Int) -> Bool {
-  every earlier in 0..pass { not trial.overloads(earlier) }
 }
 
 // The test never passes over a setting that's still.

@@ -4,7 +4,23 @@ part proofs/conservation
 
 import ./circuit { Class, are_ordinary }
 import ./mill { sections }
-import ./model { ground, section, separated, step, survivals }
+import ./model { Return, Trial, ground, section, separated, step, survivals }
+
+// No real feed or capacity is outside these, in t/h.
+pub const least_tph = 1e-4
+pub const most_tph = 1e20
+
+// Rounding can only be bounded in such a trial.
+pub spec fn is_ordinary(trial: Trial) -> Bool {
+  are_ordinary(trial.classes)
+    and are_within(trial.shares, 1.0)
+    and F32(least_tph) <= F32(trial.feed_tph) <= F32(most_tph)
+    and F32(trial.capacity_tph) <= F32(most_tph)
+}
+
+pub spec fn is_running(trial: Trial, pass: Int) -> Bool {
+  every earlier in 0..pass { not trial.overloads(earlier) }
+}
 
 // The flow in the first few classes, which is what a sieve holds back.
 pub spec fn mass(flows: [F32], count: Int) -> F64 {
@@ -60,6 +76,23 @@ pub proof fn trip_conserves_mass(classes: [Class], load: F32, inlet: [F32], siev
     F64(sieve),
     sieve == classes.size,
   )
+}
+
+// The flows of a real trial meet those conditions in every pass, up to the one that overloads it.
+pub proof fn every_trip_conserves_mass(trial: Trial, pass: Int, sieve: Int) {
+  require pass >= 0, is_ordinary(trial), is_running(trial, pass), 1 <= sieve <= trial.classes.size
+
+  spec feed = F32(trial.feed_tph)
+  spec inlet = model.inlet(trial.classes, feed, trial.before(pass).flows)
+  spec discharge = model.discharge(trial.classes, feed, trial.before(pass))
+  spec rounding = 2e-6 * F64(sieve) * mass(inlet, sieve) + 1e-33
+  claim are_within(discharge, 1e32)
+  claim mass(discharge, sieve) <= mass(inlet, sieve) + rounding
+  claim if sieve == inlet.size { mass(inlet, sieve) <= mass(discharge, sieve) + rounding }
+
+  stays_in_range(trial, pass)
+  inlet_is_in_range(trial.classes, feed, trial.before(pass))
+  trip_conserves_mass(trial.classes, trial.before(pass).load, inlet, sieve)
 }
 
 // The separator only divides a class between its two streams.

@@ -1,6 +1,6 @@
 // Takes a block of lanes through the mill and the separator, one section at a time.
 //
-// Each lane rounds every step just as circuit.stet does, and only the order of the work differs.
+// Each lane rounds every step just as model.stet does, and only the order of the work differs.
 // One section's falling fragments just fit in the registers, so each has a function of its own.
 // The steps name a class's blocks before they loop over the rows, which keeps guards out of that.
 part proofs/lane_mill

@@ -1,16 +1,16 @@
 // Circulates powder until it settles, for a batch of settings at once, one in each SIMD lane.
 //
-// Each lane ends exactly as circuit.stet says that its setting does alone.
+// Each lane ends exactly as model.stet says that its setting does alone.
 part proofs/lanes
 
 import masks { bitmask_x16 }
 import cpu/simd512
-import ./calm { is_calm, least_tph, most_tph, still_is_calm }
+import ./calm { is_calm, still_is_calm }
 import ./circuit { Circuit, still_tolerance }
+import ./conservation { are_within, least_tph, most_tph }
 import ./lane_mill
 import ./lane_verdicts { LaneVerdicts, RowVerdicts, judge_row }
 import ./mill { sections }
-import ./conservation { are_within }
 import ./model
 import ./rows {
   Block, LaneIndex, RowIndex, WideRow, every_lane_has, lane_of, row_count, row_of, row_size,
@@ -131,7 +131,8 @@ pub fn Lanes.set_feeds(edit self, tph_of_lane: fn(Int) -> F64) {
   }
 }
 
-// Returns how each lane's setting ends.
+// Returns how each lane's setting ends. With `simd512.enable()` here, the sections would be
+// inlined, and have fewer registers.
 pub simd fn Lanes.circulate(edit self, separators: Separators, max_passes: Int) -> LaneVerdicts {
   proved require @is_fed() and separators.shares.size == @circuit.classes.size
 
@@ -139,7 +140,6 @@ pub simd fn Lanes.circulate(edit self, separators: Separators, max_passes: Int) 
   claim every_lane_has((r, k) => result.rows[r].gives(k, batch.verdict(r, k, max_passes)))
   claim @is_fed() and @has_setup_of(old self) and identical(@exact_feed, old @exact_feed)
 
-  // With `simd512.enable()` here, the sections would be inlined, and have fewer registers.
   // A lane is judged on the pass that ends it. It goes on circulating until the others have ended,
   // but nothing looks at it again, so its neighbors can't affect its verdict.
   var verdicts = LaneVerdicts {}, running = [rows.every_lane; row_count], load = @feed
@@ -195,9 +195,7 @@ inline fn Lanes.make_pass(edit self, separators: Separators, pass: Int, load: Bl
   proved require pass >= 0 and @batch(separators).is_ready(pass, load, @rejects)
 
   spec batch = (old self).batch(separators)
-  claim @has_made(batch, pass)
-    and batch.is_ready(pass + 1, result, @rejects)
-    and batch.has_load(pass + 1, result)
+  claim @has_made(batch, pass) and batch.is_ready(pass + 1, result, @rejects)
   claim @is_fed() and @has_setup_of(old self) and identical(@exact_feed, old @exact_feed)
 
   shares = separators.shares
@@ -246,6 +244,8 @@ inline fn Lanes.end_lanes(
 
   capacity_tph = F32(@circuit.plant.capacity_tph)
   classes = @circuit.classes.size
+
+  // With absurd numbers the shortcut can't be trusted, so every lane counts as calm.
   unsure = if @is_ordinary and separators.are_ordinary { 0 } else { rows.every_lane }
   overloaded = running & bitmask_x16(k => next_load[r][k] > capacity_tph)
   calm = running

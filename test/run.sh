@@ -43,7 +43,7 @@ expect_text out 'Tried 100,020,001 settings: 43,033,316 settled (23,848,447 on t
 # settled a pass late would move the edge of the unresolved settings.
 expect_exit 0 "$thirty" --feed 60:160:0.05 --speed 600:1600:0.5 --max-passes 25
 expect_text out '950,186 settled (468,166 on target), 2,277,552 overloaded, 776,263 unresolved.'
-[ "$(cksum < out)" = '2737240130 133903' ] || { echo "the report for 30 sieves has changed"; exit 1; }
+[ "$(cksum < out)" = '2737240130 133903' ] || { echo "the 30-sieve report has changed"; exit 1; }
 
 # The winner meets its targets when it's run alone, and no speed does at the next feed rate up.
 expect_exit 0 "$works" --feed 99.8 --speed 1131

@@ -1,24 +1,8 @@
-// Bounds the rounding of two loads, and shows that the flows stay where that bound holds.
+// Bounds the rounding of two loads, and of the test that compares them.
 part of calm
 
-import /src/circuit { Class }
-import /src/conservation { mass, separator_conserves_mass, trip_conserves_mass }
+import /src/conservation { are_within, is_in_range, least_tph, load_grows, most_tph }
 import /src/model { Return, drift, load }
-
-spec fn is_in_range(feed: F32, back: Return) -> Bool {
-  none_is_negative(back.flows)
-    and identical(back.load, load(feed, back.flows, back.flows.size))
-    and back.load <= F32(most_tph)
-}
-
-proof fn load_grows(feed: F32, flows: [F32], count: Int) {
-  require 0 <= count <= flows.size, feed >= 0.0, none_is_negative(flows)
-  claim every i in 0..=count { feed <= load(feed, flows, i) <= load(feed, flows, count) }
-  claim every i in 0..count { flows[i] <= load(feed, flows, count) }
-  decreases count
-
-  if count > 0 { load_grows(feed, flows, count - 1) }
-}
 
 proof fn drift_grows(before: [F32], after: [F32], count: Int) {
   require 0 <= count <= before.size == after.size, are_within(before, 1e21), are_within(after, 1e21)
@@ -29,59 +13,6 @@ proof fn drift_grows(before: [F32], after: [F32], count: Int) {
   decreases count
 
   if count > 0 { drift_grows(before, after, count - 1) }
-}
-
-proof fn nothing_adds_nothing(feed: F32, size: Int, count: Int) {
-  require 0 <= count <= size, F32(least_tph) <= feed <= F32(most_tph)
-  claim identical(load(feed, model.empty(size), count), feed)
-  decreases count
-
-  if count > 0 {
-    nothing_adds_nothing(feed, size, count - 1)
-    prove identical(model.empty(size)[count - 1], 0.0) and identical(feed + 0.0, feed)
-  }
-}
-
-proof fn mass_is_bounded(flows: [F32], count: Int) {
-  require 0 <= count <= flows.size <= 1000, are_within(flows, 1e21)
-  claim 0.0 <= mass(flows, count) <= F64(count) * 2e21
-  decreases count
-
-  if count > 0 { mass_is_bounded(flows, count - 1) }
-}
-
-proof fn no_reject_is_negative(classes: [Class], shares: [F32], feed: F32, back: Return) {
-  require are_ordinary(classes), shares.size == classes.size, back.flows.size == classes.size
-  require are_within(shares, 1.0), F32(least_tph) <= feed <= F32(most_tph), is_in_range(feed, back)
-
-  spec discharge = model.discharge(classes, feed, back)
-  claim none_is_negative(model.rejects_of(model.separated(discharge, shares)))
-
-  spec inlet = model.inlet(classes, feed, back.flows)
-  load_grows(feed, back.flows, classes.size)
-  prove are_within(back.flows, F32(most_tph))
-  prove are_within(inlet, 1e21)
-  mass_is_bounded(inlet, inlet.size)
-  trip_conserves_mass(classes, back.load, inlet, classes.size)
-  prove every i in 0..classes.size { model.separated(discharge, shares)[i].rejects >= 0.0 } by {
-    separator_conserves_mass(discharge, shares, i)
-  }
-}
-
-proof fn stays_in_range(trial: Trial, pass: Int) {
-  require pass >= 0, is_ordinary(trial), is_running(trial, pass)
-  claim is_in_range(F32(trial.feed_tph), trial.before(pass))
-  decreases pass
-
-  spec feed = F32(trial.feed_tph)
-  spec size = trial.classes.size
-  if pass == 0 {
-    nothing_adds_nothing(feed, size, size)
-  } else {
-    stays_in_range(trial, pass - 1)
-    no_reject_is_negative(trial.classes, trial.shares, feed, trial.before(pass - 1))
-    load_grows(feed, trial.before(pass).flows, size)
-  }
 }
 
 // A little over an epsilon of the larger load for each class.

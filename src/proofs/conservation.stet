@@ -1,4 +1,4 @@
-// Follows the mass down through one section, a class at a time.
+// Follows the mass down through one section, a class at a time, and then from pass to pass.
 part of conservation
 
 proof fn steps_ignore_finer(classes: [Class], surviving: [F32], a: [F32], b: [F32], last: Int) {
@@ -329,4 +329,86 @@ proof fn next_section(classes: [Class], load: F32, inlet: [F32], done: Int, siev
   section_conserves_mass(classes, surviving, before, sieve)
   section_conserves_mass(classes, surviving, before, size)
   little_is_gained(mass(before, size), mass(after, size), F64(size), true)
+}
+
+// What comes back to the mill stays where the bounds above hold, from one pass to the next.
+pub spec fn is_in_range(feed: F32, back: Return) -> Bool {
+  none_is_negative(back.flows)
+    and identical(back.load, model.load(feed, back.flows, back.flows.size))
+    and back.load <= F32(most_tph)
+}
+
+pub proof fn load_grows(feed: F32, flows: [F32], count: Int) {
+  require 0 <= count <= flows.size, feed >= 0.0, none_is_negative(flows)
+  claim every i in 0..=count {
+    feed <= model.load(feed, flows, i) <= model.load(feed, flows, count)
+  }
+
+  claim every i in 0..count { flows[i] <= model.load(feed, flows, count) }
+  decreases count
+
+  if count > 0 { load_grows(feed, flows, count - 1) }
+}
+
+proof fn nothing_adds_nothing(feed: F32, size: Int, count: Int) {
+  require 0 <= count <= size, F32(least_tph) <= feed <= F32(most_tph)
+  claim identical(model.load(feed, model.empty(size), count), feed)
+  decreases count
+
+  if count > 0 {
+    nothing_adds_nothing(feed, size, count - 1)
+    prove identical(model.empty(size)[count - 1], 0.0) and identical(feed + 0.0, feed)
+  }
+}
+
+proof fn mass_is_bounded(flows: [F32], count: Int) {
+  require 0 <= count <= flows.size <= 1000, are_within(flows, 1e21)
+  claim 0.0 <= mass(flows, count) <= F64(count) * 2e21
+  decreases count
+
+  if count > 0 { mass_is_bounded(flows, count - 1) }
+}
+
+proof fn inlet_is_in_range(classes: [Class], feed: F32, back: Return) {
+  require are_ordinary(classes), back.flows.size == classes.size
+  require F32(least_tph) <= feed <= F32(most_tph), is_in_range(feed, back)
+
+  spec inlet = model.inlet(classes, feed, back.flows)
+  claim 1e-4 <= back.load <= 1e30 and none_is_negative(inlet) and mass(inlet, inlet.size) <= 1e30
+
+  load_grows(feed, back.flows, classes.size)
+  prove are_within(back.flows, F32(most_tph))
+  prove are_within(inlet, 1e21)
+  mass_is_bounded(inlet, inlet.size)
+}
+
+proof fn no_reject_is_negative(classes: [Class], shares: [F32], feed: F32, back: Return) {
+  require are_ordinary(classes), shares.size == classes.size, back.flows.size == classes.size
+  require are_within(shares, 1.0), F32(least_tph) <= feed <= F32(most_tph), is_in_range(feed, back)
+
+  spec discharge = model.discharge(classes, feed, back)
+  claim none_is_negative(model.rejects_of(model.separated(discharge, shares)))
+
+  spec inlet = model.inlet(classes, feed, back.flows)
+  inlet_is_in_range(classes, feed, back)
+  trip_conserves_mass(classes, back.load, inlet, classes.size)
+  prove every i in 0..classes.size { model.separated(discharge, shares)[i].rejects >= 0.0 } by {
+    separator_conserves_mass(discharge, shares, i)
+  }
+}
+
+pub proof fn stays_in_range(trial: Trial, pass: Int) {
+  require pass >= 0, is_ordinary(trial), is_running(trial, pass)
+  claim is_in_range(F32(trial.feed_tph), trial.before(pass))
+  decreases pass
+
+  spec feed = F32(trial.feed_tph)
+  spec size = trial.classes.size
+  if pass == 0 {
+    nothing_adds_nothing(feed, size, size)
+  } else {
+    stays_in_range(trial, pass - 1)
+    no_reject_is_negative(trial.classes, trial.shares, feed, trial.before(pass - 1))
+    load_grows(feed, trial.before(pass).flows, size)
+  }
 }

@@ -1,7 +1,6 @@
 // How far a batch of lanes has got, in the model's terms.
 part of lanes
 
-import /src/calm
 import /src/circuit { Class }
 import /src/model { Return, Trial }
 import /src/rows { Row, splits_of }
@@ -125,7 +124,7 @@ spec fn Batch.are_running(
 ) -> Bool {
   every k in 0..row_size {
     if has_bit(running, k) {
-      verdicts.gives(k, :unresolved) and calm.is_running(@trial(r, k), pass)
+      verdicts.gives(k, :unresolved) and conservation.is_running(@trial(r, k), pass)
     }
   }
 }
