@@ -8,7 +8,7 @@
 
 ## Rules that must always hold
 1. Grains only ever move to the same or a smaller size class.
-2. Mass is conserved: the cement that leaves a settled circuit is within 0.01% of the clinker that's fed to it.
+2. Mass is conserved: a trip through the mill makes or loses none but by rounding, and the cement that leaves a settled circuit is within 0.01% of the clinker that's fed to it.
 3. Each setting is counted exactly once, as settled, overloaded or unresolved.
 4. Only a settled setting that meets every sieve target is recommended.
 5. No setting that meets the targets has a higher output than the one that's recommended.
