@@ -138,3 +138,37 @@ test "an absurd number still gives a whole report" with scenarios {
     expect ran.exit_code == if ran.stdout.starts_with("Recommended") { 0 } else { 1 }
   })
 }
+
+// Two runs at nearly one speed, on just three sieves. The separator that they were simulated with
+// has a sharpness of 3.8, and the sieve results have ordinary errors of about 0.3 points.
+const close_runs = """
+  \{
+    "sieves_um": [25000, 90, 45],
+    "capacity_tph": 171,
+    "surveys": [
+      \{
+        "feed_tph": 90, "speed_rpm": 1224, "mill_kw": 3600, "separator_kw": 100,
+        "clinker": [100, 1.3, 0.4], "discharge": [100, 95.1, 82.4],
+        "rejects": [100, 88.7, 58.2], "product": [100, 100, 99.6]
+      },
+      \{
+        "feed_tph": 75, "speed_rpm": 1228, "mill_kw": 3600, "separator_kw": 100,
+        "clinker": [100, 0.8, 0.4], "discharge": [100, 96.7, 87.9],
+        "rejects": [100, 92.5, 67.2], "product": [100, 100, 100]
+      }
+    ],
+    "targets": [\{ "sieve_um": 45, "min_passing": 99.1 }]
+  }
+  """
+
+fn run_close_runs() -> CommandResult {
+  write_file("close.json", close_runs)
+  run_command("close.json --feed 60:140:10 --speed 600:1600:50")
+}
+
+test "surveys at nearly one speed leave no other speed unresolved" with scenarios {
+  with_tool(() => {
+    tally = run_close_runs().stdout.lines()[1]
+    expect tally.starts_with("Tried 189 settings: ") and tally.ends_with(" 0 unresolved.")
+  })
+}
