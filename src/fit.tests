@@ -1,3 +1,4 @@
+import ./lab { Passing, Percent }
 import ./plain
 import ./plant { Setting }
 import ./samples { Variation, lab_of }
@@ -66,4 +67,67 @@ test "two sieves are enough to fit" {
 // Mass is only proved to be conserved, and the lanes only take their shortcut, in such a plant.
 test "a fitted plant is an ordinary one" (variation: Variation) {
   expect fit_plant(lab_of(variation.plant(), surveyed, places: 1)).is_ordinary()
+}
+
+type Tenths = Int where -5 <= it <= 5
+
+// A survey as a works' lab takes one: near the usual speed, and up to half a point out.
+data RoughRun {
+  extra_feed: Int where 0 <= it <= 30,
+  extra_rpm: Int where 0 <= it <= 10,
+  rejects_errors: [Tenths; 7],
+  product_errors: [Tenths; 7],
+}
+
+// Returns the results on some of the sieves, with an error in each but the first.
+fn misread(exact: Passing, stack: [Int], errors: [Tenths]) -> Passing {
+  var results: List<F64> = [100.0]
+  for i in 1..stack.size {
+    results.push((exact[stack[i]] + F64(errors[i]) / 10.0).clamp(0.0, results[i - 1]))
+  }
+
+  results.map(result => Percent(result))
+}
+
+fn RoughRun.survey(self, plant: Plant, stack: [Int]) -> Survey {
+  setting = Setting { feed_tph: 60.0 + F64(@extra_feed), speed_rpm: 1200.0 + F64(@extra_rpm) }
+  exact = copy lab_of(plant, [setting], places: 1).surveys[0]
+  Survey {
+    ..exact,
+    clinker: stack.map(sieve => exact.clinker[sieve]),
+    discharge: stack.map(sieve => exact.discharge[sieve]),
+    rejects: misread(exact.rejects, stack, @rejects_errors),
+    product: misread(exact.product, stack, @product_errors),
+  }
+}
+
+// Which of the works' sieves a lab has.
+const stacks: List<List<Int>> = [[0, 4], [0, 3, 4], [0, 4, 5], [0, 2, 3, 4], [0, 1, 2, 3, 4, 5, 6]]
+
+fn product_share(curve: Separator, size_um: F64, rpm: F64) -> F64 {
+  curve.product_share(curve.size_factor(size_um), curve.speed_factor(rpm))
+}
+
+// Mass is only proved to be conserved, and a setting can only settle, with shares from 0 to 1.
+test "rough surveys give a separator that works at every speed, with no sudden jump" (
+  variation: Variation,
+  runs: [RoughRun; 2],
+) {
+  actual = variation.plant()
+  for stack in stacks {
+    openings = stack.map(sieve => actual.sieves[sieve])
+    surveys = runs[..].map(run => run.survey(actual, stack))
+    fitted = fit_plant(Lab { sieves: openings, capacity_tph: 400.0, surveys, targets: [] })
+    expect fitted.is_ordinary()
+
+    curve = fitted.separator
+    for size_um in sieves.grain_sizes(openings) {
+      // The first and the last are as far as --speed goes.
+      for rpm in [0.001, 600.0, 1200.0, 2400.0, 9.3e15] {
+        expect 0.0 <= product_share(curve, size_um, rpm) <= 1.0
+      }
+
+      expect product_share(curve, size_um, 1200.0) - product_share(curve, size_um, 1212.0) <= 0.03
+    }
+  }
 }
