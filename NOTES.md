@@ -2,6 +2,7 @@
 
 ## Open questions
 - The spec names no model of the mill or the separator. This program uses the usual textbook ones, which README.md describes. Has the plant a model of its own?
+- The fitted separator's sharpness is limited to 10, where a cement separator's is usually 1 to 6. Is the plant's sharper than that?
 - The spec gives no tolerance for mass. It's taken as 0.01% of the feed, which is ten times finer than a lab reads a sieve.
 - "Capacity" is taken as the most that can pass through the mill in an hour, counting both fresh feed and the separator's rejects.
 - The spec has each SIMD lane circulate a setting until it settles. That's taken to mean every setting, so none gets its verdict from its neighbors. Searching only for the edges between verdicts would be far quicker on a fine grid, but could miss a setting that differs from those around it. Is that wanted?

@@ -7,7 +7,7 @@ import ./lab { Lab, Survey }
 import ./least_squares { minimize }
 import ./mill
 import ./plant { Plant }
-import ./separator { Separator }
+import ./separator { Separator, max_sharpness }
 import ./sieves { class_flows, percent_passing }
 
 // What it costs to change the slope of the rates against size by 1, on log scales. Sieves say
@@ -36,6 +36,7 @@ fn balance(survey: Survey) -> Balance {
 
 pub fn fit_plant(lab: Lab) -> Plant {
   claim identical(result.capacity_tph, lab.capacity_tph) and identical(result.sieves, lab.sieves)
+  claim result.separator.sharpness <= max_sharpness
 
   balances = lab.surveys.map(balance)
   clinker = List.filled_by(lab.sieves.size, i => mean(lab.surveys, survey => survey.clinker[i]))
@@ -78,29 +79,42 @@ fn fit_rates(lab: Lab, balances: [Balance]) -> List<F64> {
   log_rates.map(log_rate => log_rate.exp())
 }
 
+// With few sieves, a knife edge between two surveys' speeds can explain away any sieving error. So
+// a curve that comes out sharper than a separator can be is fitted again, at the limit.
 fn fit_separator(lab: Lab, balances: [Balance]) -> Separator {
+  claim result.sharpness <= max_sharpness
+
+  free = fit_curve(lab, balances, held_sharpness: none)
+  if free.sharpness <= max_sharpness { free } else { fit_curve(lab, balances, max_sharpness) }
+}
+
+fn fit_curve(lab: Lab, balances: [Balance], held_sharpness: F64?) -> Separator {
+  claim if held_sharpness is some(held) { identical(result.sharpness, held) }
+
   sizes = sieves.grain_sizes(lab.sieves)
 
   // The first guess cuts at the sieve that passes 80% of the product, with a bypass of 12%.
   cut_sieve = lab.surveys[0].product.count(passing => passing >= 80.0) - 1
   guess: List<F64> = [lab.sieves[cut_sieve].ln(), 0.7, -2.0]
   found = minimize(guess, tried => {
-    curve = separator_of(lab, tried)
+    curve = separator_of(lab, tried, held_sharpness)
     var residuals = strays(tried, guess)
     for flows in balances { residuals.append(split_misses(curve, sizes, flows)) }
     residuals
   })
 
-  separator_of(lab, found)
+  separator_of(lab, found, held_sharpness)
 }
 
 // The parameters are the logarithms of the cut size, the sharpness and the odds of a bypass.
-fn separator_of(lab: Lab, parameters: [F64]) -> Separator {
+fn separator_of(lab: Lab, parameters: [F64], held_sharpness: F64?) -> Separator {
+  claim if held_sharpness is some(held) { identical(result.sharpness, held) }
+
   reference_rpm = lab.surveys[0].speed_rpm
   Separator {
     reference_rpm,
     cut_um: parameters[0].exp(),
-    sharpness: parameters[1].exp(),
+    sharpness: held_sharpness else parameters[1].exp(),
     bypass: 1.0 / (1.0 + (-parameters[2]).exp()),
     power_kw: mean(lab.surveys, survey => survey.separator_kw)
       / mean(lab.surveys, survey => (survey.speed_rpm / reference_rpm).powi(3)),

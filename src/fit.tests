@@ -117,6 +117,10 @@ test "rough surveys give a separator that works at every speed, with no sudden j
   for stack in stacks {
     openings = stack.map(sieve => actual.sieves[sieve])
     surveys = runs[..].map(run => run.survey(actual, stack))
+
+    // The lab's file is refused if a discharge isn't between its rejects and its product.
+    if not surveys.all(survey => 0.0 < survey.reject_share() < 1.0) { continue }
+
     fitted = fit_plant(Lab { sieves: openings, capacity_tph: 400.0, surveys, targets: [] })
     expect fitted.is_ordinary()
 

@@ -4,6 +4,10 @@
 //
 // By Stokes' law the cut size falls in proportion as the rotor speeds up.
 
+// A cement separator is well below this. Here the sizes of which a quarter and three quarters leave
+// are only 25% apart. It also keeps the two factors below from overflowing at any real speed.
+pub const max_sharpness = 10.0
+
 pub data Separator {
   reference_rpm: F64,
   cut_um: F64,  // at the reference speed
