@@ -24,6 +24,6 @@
 - The flow of rejects isn't measured. It's worked out from the sieve results of the discharge, the rejects and the product.
 - A class that's almost empty in every sample gets a rate that continues its neighbors' trend.
 - A survey is refused unless its product is finer than its clinker and its rejects, and its discharge is between its rejects and its product. So is a file with an unknown field, no survey or no target.
-- The report cautions if the fitted model misses a survey's sieve result by more than 2 points, if a survey exceeded the capacity, if the best feed rate is the highest of several that were tried, or if a higher one is unresolved. A caution doesn't change the recommendation or the exit code.
+- The report cautions if the fitted model misses a survey's sieve result by more than 2 points, if a survey exceeded the capacity, if the separator's sharpness had to be held at its limit, if the best feed rate is the highest of several that were tried, or if a higher one is unresolved. A caution doesn't change the recommendation or the exit code.
 - A setting whose flows stop changing without balancing is unresolved. Rounding can cause that where the rejects are hundreds of times the feed.
 - A range stops at its last step that isn't past its end, and its numbers have at most three decimals.

@@ -3,6 +3,7 @@ import ./lab { Survey }
 import ./plant { Plant }
 import ./replay { Replay }
 import ./report { number_table, percent }
+import ./separator { max_sharpness }
 
 pub data Checked { survey: Survey, replay: Replay? }
 
@@ -44,7 +45,7 @@ pub fn surveys(checks: [Checked]) -> Text {
 }
 
 // Returns a line for each reason to doubt the lab's file or the fit.
-pub fn cautions(checks: [Checked], capacity_tph: F64) -> Text {
+pub fn cautions(plant: Plant, checks: [Checked]) -> Text {
   var lines = ""
   for index, check in checks {
     if not (check.replay is some(found) and found.is_good()) {
@@ -54,10 +55,15 @@ pub fn cautions(checks: [Checked], capacity_tph: F64) -> Text {
     }
 
     load = check.survey.feed_tph + check.survey.rejects_tph()
-    if load > capacity_tph {
+    if load > plant.capacity_tph {
       lines.add("Caution: survey {index + 1} put {load.to_fixed(1)} t/h through the mill, ")
       lines.add("which is above its capacity.\n")
     }
+  }
+
+  if plant.separator.sharpness == max_sharpness {
+    lines.add("Caution: the surveys don't show how sharp the separator is, ")
+    lines.add("so don't rely on speeds far from theirs.\n")
   }
 
   lines

@@ -61,7 +61,7 @@ fn study(results: Lab, settings: Grid, options: Options) -> Study {
 
   var summary = report.headline(plant, picks) + report.tally(swept.counts(), settings.size)
   if picks.first() is some(best) { summary += report.cautions(swept, best) }
-  summary += fit_report.cautions(checks, plant.capacity_tph)
+  summary += fit_report.cautions(plant, checks)
 
   var sections: List<Text> = [summary]
   if picks.first() is some(best) {

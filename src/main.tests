@@ -172,3 +172,13 @@ test "surveys at nearly one speed leave no other speed unresolved" with scenario
     expect tally.starts_with("Tried 189 settings: ") and tally.ends_with(" 0 unresolved.")
   })
 }
+
+test "it warns if the separator's sharpness had to be held at its limit" with scenarios {
+  with_tool(() => {
+    ran = run_close_runs()
+    expect ran.stdout.contains("sharpness 10.00, ")
+    expect cautions_of(ran) == [
+      "the surveys don't show how sharp the separator is, so don't rely on speeds far from theirs.",
+    ]
+  })
+}
