@@ -60,6 +60,8 @@ pub type Grid { pub readonly feeds: Range, pub readonly speeds: Range, pub reado
 
 // Returns none if there are too many points to number.
 pub fn Grid.new(feeds: Range, speeds: Range) -> Grid? {
+  claim if result is some(grid) { grid.feeds == feeds and grid.speeds == speeds }
+
   size = try Size.of(try feeds.size().checked_mul(speeds.size()))
   Grid { feeds, speeds, size }
 }

@@ -95,8 +95,8 @@ fn FileTarget.resolve(self, path: Str, sieves: Sieves) -> Target {
   claim if succeeds {
     result.sieve < sieves.size
       and sieves[result.sieve] == @sieve_um
-      and (if @min_passing is some(limit) { result.min_passing == limit })
-      and (if @max_passing is some(limit) { result.max_passing == limit })
+      and result.min_passing == (@min_passing else 0.0)
+      and result.max_passing == (@max_passing else 100.0)
   }
 
   sieve = sieves.find(@sieve_um) else refuse(path, "{@sieve_um} isn't one of sieves_um")
