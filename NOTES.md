@@ -3,6 +3,11 @@
 ## Open questions
 - The spec names no model of the mill or the separator. This program uses the usual textbook ones, which README.md describes. Has the plant a model of its own?
 - The fitted separator's sharpness is limited to 10, where a cement separator's is usually 1 to 6. Is the plant's sharper than that?
+- Should the report caution whenever the recommended speed is far from the surveyed ones, or the sieves can't pin the separator down? Today it doesn't. One simulated survey at 1,071 rpm, with no sieve between 500 and 45 microns, replays to 0.04 points and recommends 720 rpm, where the true plant is at 137% of its capacity.
+- Should a target be judged as a lab would read it, to a tenth of a point? Today the unrounded number decides. So a `min_passing` of 100 is missed even on a sieve that passed 100% in every survey, and the report can say `91.00  at least 91: MISSED`.
+- Should the report caution when a faster separator than any tried might give more output? The example gives 86 t/h with `--speed 600:900:10` and 99 t/h with `600:1600:10`, and neither has a caution.
+- Should the replay be judged on more than sieves? Today there's no caution if it misses a survey's circulating load, and the separator's power isn't replayed. Typing 1400 kW for 140 in the example turns 39 kWh/t into 47.
+- Should the report mark the rates that only continue a trend? For coarse classes that never reach the discharge, ordinary sieving errors can make them a million times too high.
 - The spec gives no tolerance for mass. It's taken as 0.01% of the feed, which is ten times finer than a lab reads a sieve.
 - "Capacity" is taken as the most that can pass through the mill in an hour, counting both fresh feed and the separator's rejects.
 - The spec has each SIMD lane circulate a setting until it settles. That's taken to mean every setting, so none gets its verdict from its neighbors. Searching only for the edges between verdicts would be far quicker on a fine grid, but could miss a setting that differs from those around it. Is that wanted?
@@ -25,5 +30,5 @@
 - A class that's almost empty in every sample gets a rate that continues its neighbors' trend.
 - A survey is refused unless its product is finer than its clinker and its rejects, and its discharge is between its rejects and its product. So is a file with an unknown field, no survey or no target.
 - The report cautions if the fitted model misses a survey's sieve result by more than 2 points, if a survey exceeded the capacity, if the separator's sharpness had to be held at its limit, if the best feed rate is the highest of several that were tried, or if a higher one is unresolved. A caution doesn't change the recommendation or the exit code.
-- A setting whose flows stop changing without balancing is unresolved. Rounding can cause that where the rejects are hundreds of times the feed.
+- A setting whose flows stop changing without balancing is unresolved. Rounding can cause that where the rejects are hundreds of times the feed, and more passes don't help then.
 - A range stops at its last step that isn't past its end, and its numbers have at most three decimals.
