@@ -182,3 +182,18 @@ test "it warns if the separator's sharpness had to be held at its limit" with sc
     ]
   })
 }
+
+// Runs the command on the example, with one more target: that all of the cement passes a sieve.
+fn run_with_no_residue(sieve_um: Int, options: Str) -> CommandResult {
+  last = `"max_passing": 30 }`
+  run_changed(last, last + `, { "min_passing": 100, "sieve_um": ` + "{sieve_um} }", options)
+}
+
+const no_residue_report: Str = embed "../test/reports/no_residue.txt"
+
+test "a target of 100% is met on a sieve where every survey read 100" with scenarios {
+  with_tool(() => {
+    expect run_with_no_residue(500, "--feed 80:125:5 --speed 700:1500:50 --best 2")
+      == CommandResult { exit_code: 0, stdout: no_residue_report }
+  })
+}
