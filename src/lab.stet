@@ -95,9 +95,20 @@ fn FileTarget.resolve(self, path: Str, sieves: Sieves) -> Target {
   claim if succeeds {
     result.sieve < sieves.size
       and sieves[result.sieve] == @sieve_um
-      and result.min_passing == (@min_passing else 0.0)
       and result.max_passing == (@max_passing else 100.0)
   }
+
+  // Only a minimum of 100 is loosened, and only by the residue that a lab wouldn't report.
+  spec minimum = @min_passing else 0.0
+  claim if succeeds {
+    result.min_passing == if minimum == 100.0 { 99.95 } else { minimum }
+  }
+
+  // The limits are refused or accepted as they're written.
+  claim succeeds
+    == (sieves.has(@sieve_um)
+      and (@min_passing is not none or @max_passing is not none)
+      and minimum <= (@max_passing else 100.0))
 
   sieve = sieves.find(@sieve_um) else refuse(path, "{@sieve_um} isn't one of sieves_um")
   if @min_passing is none and @max_passing is none {

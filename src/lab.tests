@@ -1,3 +1,5 @@
+import ./samples { steady_passing }
+
 const sample = """
   \{
     "sieves_um": [1000, 90, 45],
@@ -52,6 +54,32 @@ test "a target that would be ignored or could never be met is refused" {
   expect complaint("88", `88, "max_passing": 87`).contains("min_passing is above max_passing")
   expect complaint("88", `88, "max_pasing": 95`).contains("max_pasing")
   expect complaint(`{ "sieve_um": 45, "min_passing": 88 }`, "").contains("at least one target")
+}
+
+test "limits that cross are refused as they're written, even beside a minimum of 100" {
+  expect complaint("88", `100, "max_passing": ` + each("99.9", "99.95", "99.99"))
+    == `"targets[0]": min_passing is above max_passing`
+  expect complaint("88", `100, "max_passing": 100`) == "accepted"
+  expect complaint("88", "100.01") == `"targets[0].min_passing": must be from 0 to 100`
+}
+
+type Hundredths = Int where 0 <= it <= 10_000
+
+test "a minimum of 100 is met by what a lab reads as 100.0, and any other as it's written" (
+  drawn: Hundredths,
+) {
+  for hundredths in [drawn, 9_995, 9_996, 9_999, 10_000] {
+    minimum = F64(hundredths) / 100.0
+    target = parse(sample.replace("88", "{minimum}")).targets[0]
+
+    // These are the products within a tenth of a point of it, and none is at a tie.
+    for step in -100..100 {
+      passing = minimum + (F64(step) + 0.5) / 1000.0
+      if not (0.0 <= passing <= 100.0) { continue }
+      is_enough = if minimum == 100.0 { passing.to_fixed(1) == "100.0" } else { passing >= minimum }
+      expect target.is_met_by(steady_passing(passing)) == is_enough
+    }
+  }
 }
 
 test "a damaged file is read or refused, without a panic" (position: u16, new_byte: u8?) {

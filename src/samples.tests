@@ -1,6 +1,7 @@
 // Plants for the tests to run.
 import ./grid { Grid, Range }
 import ./lab { Lab, Passing, Survey }
+import ./outcome { Split, Steady }
 import ./plain
 import ./plant { Plant, Setting }
 import ./separator { Separator }
@@ -92,6 +93,13 @@ pub fn grid_of(feeds: Str, speeds: Str) -> Grid {
   (some(feed_range), some(speed_range)) =
     (Range.read(feeds), Range.read(speeds)) else panic("those are ranges")
   Grid.new(feed_range, speed_range) else panic("it's small")
+}
+
+// A settled circuit of three classes, whose product has this percentage passing both lower sieves.
+pub fn steady_passing(percent: F64) -> Steady {
+  splits = [100.0 - percent, 0.0, percent][..].map(tph => Split { product: F32(tph), rejects: 0.0 })
+  :settled(steady) = outcome.of_still_flows(100.0, 400.0, splits) else panic("it balances")
+  steady
 }
 
 pub fn verdicts_of(all: [Verdict]) -> Verdicts {
