@@ -4,7 +4,7 @@
 - The spec names no model of the mill or the separator. This program uses the usual textbook ones, which README.md describes. Has the plant a model of its own?
 - The fitted separator's sharpness is limited to 10, where a cement separator's is usually 1 to 6. Is the plant's sharper than that?
 - Should the report caution whenever the recommended speed is far from the surveyed ones, or the sieves can't pin the separator down? Today it doesn't. One simulated survey at 1,071 rpm, with no sieve between 500 and 45 microns, replays to 0.04 points and recommends 720 rpm, where the true plant is at 137% of its capacity.
-- Should a target be judged as a lab would read it, to a tenth of a point? Today the unrounded number decides. So a `min_passing` of 100 is missed even on a sieve that passed 100% in every survey, and the report can say `91.00  at least 91: MISSED`.
+- Should a target be judged as a lab would read it, to a tenth of a point? Today the unrounded number decides, so the report can say `91.00  at least 91: MISSED`.
 - Should the report caution when a faster separator than any tried might give more output? The example gives 86 t/h with `--speed 600:900:10` and 99 t/h with `600:1600:10`, and neither has a caution.
 - Should the replay be judged on more than sieves? Today there's no caution if it misses a survey's circulating load, and the separator's power isn't replayed. Typing 1400 kW for 140 in the example turns 39 kWh/t into 47.
 - Should the report mark the rates that only continue a trend? For coarse classes that never reach the discharge, ordinary sieving errors can make them a million times too high.
@@ -16,7 +16,7 @@
 1. Grains only ever move to the same or a smaller size class.
 2. Mass is conserved: a trip through the mill makes or loses none but by rounding, and the cement that leaves a settled circuit is within 0.01% of the clinker that's fed to it.
 3. Each setting is counted exactly once, as settled, overloaded or unresolved.
-4. Only a settled setting that meets every sieve target is recommended.
+4. Only a settled setting that meets every sieve target is recommended. No limit is loosened, except that a `min_passing` of 100 is taken as 99.95.
 5. No setting that meets the targets has a higher output than the one that's recommended.
 6. A setting that loads the mill beyond its capacity is never called settled.
 7. A setting's result doesn't depend on which other settings are tried beside it.
@@ -24,6 +24,7 @@
 ## Other rules
 - Among settings with the same output, the slowest separator is best, since it takes the least energy.
 - A product that's exactly at a target's limit meets it. No margin is added, and the unrounded number decides.
+- A target is refused if its `min_passing` is above its `max_passing` as they're written, so 100 with 99.97 is refused.
 - Energy per ton counts the mill and the separator, and no fans or conveyors. The mill draws the same power at every load.
 - With several surveys, the sweep uses their average mill power and clinker.
 - The flow of rejects isn't measured. It's worked out from the sieve results of the discharge, the rejects and the product.

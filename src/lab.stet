@@ -4,6 +4,9 @@ import math
 import ./sieves { Positive, Sieves }
 import ./targets { Target }
 
+// The least that a lab reports as 100% passing. The model always leaves a trace on a sieve.
+const no_residue = 99.95
+
 pub type Percent = F64 where 0.0 <= it <= 100.0, "must be from 0 to 100"
 
 // The percentage of a sample that passes each sieve.
@@ -115,14 +118,9 @@ fn FileTarget.resolve(self, path: Str, sieves: Sieves) -> Target {
     refuse(path, "must have a min_passing or a max_passing")
   }
 
-  target = Target {
-    sieve,
-    min_passing: @min_passing else 0.0,
-    max_passing: @max_passing else 100.0,
-  }
-
-  if target.min_passing > target.max_passing { refuse(path, "min_passing is above max_passing") }
-  target
+  (low, high) = (@min_passing else 0.0, @max_passing else 100.0)
+  if low > high { refuse(path, "min_passing is above max_passing") }
+  Target { sieve, min_passing: if low == 100.0 { no_residue } else { low }, max_passing: high }
 }
 
 fn refuse(path: Str, reason: Str) -> never { fail Invalid { message: "\"{path}\": {reason}" } }
