@@ -197,3 +197,12 @@ test "a target of 100% is met on a sieve where every survey read 100" with scena
       == CommandResult { exit_code: 0, stdout: no_residue_report }
   })
 }
+
+const narrow_miss_report: Str = embed "../test/reports/narrow_miss.txt"
+
+test "a miss that's too small to show in two places says so" with scenarios {
+  with_tool(() => {
+    expect run_with_no_residue(125, "--feed 95 --speed 1039.5")
+      == CommandResult { exit_code: 1, stdout: narrow_miss_report }
+  })
+}
