@@ -4,7 +4,6 @@
 - The spec names no model of the mill or the separator. This program uses the usual textbook ones, which README.md describes. Has the plant a model of its own?
 - The fitted separator's sharpness is limited to 10, where a cement separator's is usually 1 to 6. Is the plant's sharper than that?
 - Should the report caution whenever the recommended speed is far from the surveyed ones, or the sieves can't pin the separator down? Today it doesn't. One simulated survey at 1,071 rpm, with no sieve between 500 and 45 microns, replays to 0.04 points and recommends 720 rpm, where the true plant is at 137% of its capacity.
-- Should a target be judged as a lab would read it, to a tenth of a point? Today the unrounded number decides, so the report can say `91.00  at least 91: MISSED`.
 - Should the report caution when a faster separator than any tried might give more output? The example gives 86 t/h with `--speed 600:900:10` and 99 t/h with `600:1600:10`, and neither has a caution.
 - Should the replay be judged on more than sieves? Today there's no caution if it misses a survey's circulating load, and the separator's power isn't replayed. Typing 1400 kW for 140 in the example turns 39 kWh/t into 47.
 - Should the report mark the rates that only continue a trend? For coarse classes that never reach the discharge, ordinary sieving errors can make them a million times too high.

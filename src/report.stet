@@ -87,7 +87,12 @@ fn status(target: Target, steady: Steady) -> Text {
     "{target.min_passing} to {target.max_passing}"
   }
 
-  "{limits}: {if target.is_met_by(steady) { "met" } else { "MISSED" }}"
+  if target.is_met_by(steady) { return "{limits}: met" }
+
+  // With two places, a smaller miss could print as the limit itself.
+  passing = steady.passing(:product, target.sieve)
+  miss = max(target.min_passing - passing, passing - target.max_passing)
+  if miss < 0.01 { "{limits}: MISSED by under 0.01" } else { "{limits}: MISSED" }
 }
 
 fn describe(point: Point) -> Text {
