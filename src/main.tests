@@ -206,3 +206,21 @@ test "a miss that's too small to show in two places says so" with scenarios {
       == CommandResult { exit_code: 1, stdout: narrow_miss_report }
   })
 }
+
+fn run_on(lab_file: Str, options: Str) -> CommandResult {
+  write_file("lab.json", lab_file)
+  run_command("lab.json {options}")
+}
+
+const one_survey: Str = embed "../test/one_survey.json"
+const one_survey_report: Str = embed "../test/reports/one_survey.txt"
+const at_ten_percent_report: Str = embed "../test/reports/at_ten_percent.txt"
+
+test "a speed that's over 10% from the surveys is recommended with a caution" with scenarios {
+  with_tool(() => {
+    expect run_command("works.json --feed 80 --speed 810")
+      == CommandResult { exit_code: 0, stdout: at_ten_percent_report }
+    expect run_on(one_survey, "--feed 100:150:10 --speed 700:1300:100 --best 1")
+      == CommandResult { exit_code: 0, stdout: one_survey_report }
+  })
+}
