@@ -224,3 +224,51 @@ test "a speed that's over 10% from the surveys is recommended with a caution" wi
       == CommandResult { exit_code: 0, stdout: one_survey_report }
   })
 }
+
+// A lab that got the same sieve results at each speed, and that accepts any settled setting.
+fn surveyed_at(speeds: [Text]) -> Text {
+  surveys = speeds.map(speed => """
+    \{
+      "feed_tph": 98, "speed_rpm": {speed}, "mill_kw": 3550, "separator_kw": 399,
+      "clinker": [100, 5.1, 3.2], "discharge": [100, 90.1, 72.2],
+      "rejects": [100, 83.7, 55.7], "product": [100, 99.7, 96.2]
+    }
+    """)
+
+  `{ "sieves_um": [25000, 90, 45], "capacity_tph": 9000, "surveys": [`
+    + surveys.join(",")
+    + `], "targets": [{ "sieve_um": 45, "min_passing": 0 }] }`
+}
+
+fn is_called_far(surveyed: [Text], speed: Str) -> Bool {
+  ran = run_on(surveyed_at(surveyed), "--feed 50 --speed {speed}")
+  expect ran.exit_code == 0 and ran.stdout.starts_with("Recommended: 50 t/h at {speed} rpm")
+  cautions_of(ran).has("that's over 10% outside the surveyed speeds, so survey nearer to it first.")
+}
+
+type SurveySpeed = Int where 70_000 <= it <= 140_000  // in hundredths of an rpm
+
+fn rpm_text(thousandths: Int) -> Text { grid.as_text(grid.Amount.units(thousandths)) }
+
+test "the caution starts just past 10% outside any surveyed speeds, in any order" (
+  drawn: [SurveySpeed; 3],
+) with scenarios {
+  with_tool(
+    () => for count in 1..=3 {
+      speeds = drawn[..count].sorted()
+      (low, high) = (9 * speeds[0], 11 * speeds[count - 1])
+      surveyed = drawn[..count].map(hundredths => rpm_text(10 * hundredths))
+      for tried in [low - 1, low, (low + high) / 2, high, high + 1] {
+        expect is_called_far(surveyed, rpm_text(tried)) == (tried < low or tried > high)
+      }
+    }
+  )
+}
+
+// Floats get each of these wrong, if they multiply the surveyed speed by 0.9 or 1.1.
+test "10% is measured on the digits that were written" with scenarios {
+  with_tool(() => {
+    expect not is_called_far(["900.2"], "810.18")
+    expect is_called_far(["909.090909090909"], "1000")
+  })
+}
