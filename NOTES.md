@@ -3,7 +3,6 @@
 ## Open questions
 - The spec names no model of the mill or the separator. This program uses the usual textbook ones, which README.md describes. Has the plant a model of its own?
 - The fitted separator's sharpness is limited to 10, where a cement separator's is usually 1 to 6. Is the plant's sharper than that?
-- Should the report caution whenever the recommended speed is far from the surveyed ones, or the sieves can't pin the separator down? Today it doesn't. One simulated survey at 1,071 rpm, with no sieve between 500 and 45 microns, replays to 0.04 points and recommends 720 rpm, where the true plant is at 137% of its capacity.
 - Should the report caution when a faster separator than any tried might give more output? The example gives 86 t/h with `--speed 600:900:10` and 99 t/h with `600:1600:10`, and neither has a caution.
 - Should the replay be judged on more than sieves? Today there's no caution if it misses a survey's circulating load, and the separator's power isn't replayed. Typing 1400 kW for 140 in the example turns 39 kWh/t into 47.
 - Should the report mark the rates that only continue a trend? For coarse classes that never reach the discharge, ordinary sieving errors can make them a million times too high.
@@ -19,6 +18,7 @@
 5. No setting that meets the targets has a higher output than the one that's recommended.
 6. A setting that loads the mill beyond its capacity is never called settled.
 7. A setting's result doesn't depend on which other settings are tried beside it.
+8. A recommendation that's more than 10% outside the surveyed speeds always has its caution.
 
 ## Other rules
 - Among settings with the same output, the slowest separator is best, since it takes the least energy.
@@ -30,5 +30,6 @@
 - A class that's almost empty in every sample gets a rate that continues its neighbors' trend.
 - A survey is refused unless its product is finer than its clinker and its rejects, and its discharge is between its rejects and its product. So is a file with an unknown field, no survey or no target.
 - The report cautions if the fitted model misses a survey's sieve result by more than 2 points, if a survey exceeded the capacity, if the separator's sharpness had to be held at its limit, if the best feed rate is the highest of several that were tried, or if a higher one is unresolved. A caution doesn't change the recommendation or the exit code.
+- A recommended speed is far from the surveys if it's below 90% of the slowest one's or above 110% of the fastest one's. That's worked out exactly, in decimals. A speed between two surveys is never far, however far apart they are.
 - A setting whose flows stop changing without balancing is unresolved. Rounding can cause that where the rejects are hundreds of times the feed, and more passes don't help then.
 - A range stops at its last step that isn't past its end, and its numbers have at most three decimals.

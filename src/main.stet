@@ -13,6 +13,7 @@ import ./job { Job }
 import ./lab { Lab }
 import ./replay { replay }
 import ./report
+import ./surveyed_speeds { is_over_ten_percent_outside }
 import ./sweep { Sweep }
 import ./verdict_table
 
@@ -45,6 +46,12 @@ fn study(results: Lab, settings: Grid, options: Options) -> Study {
   claim identical(result.swept.job.targets, results.targets)
   claim identical(result.swept.job.circuit.plant.capacity_tph, results.capacity_tph)
 
+  // A recommendation that's far from the surveys always has its caution.
+  claim if result.swept.best(options.best).first() is some(best)
+      and is_over_ten_percent_outside(best.point.speed_rpm, results.surveys) {
+    result.text.contains(report.far_caution)
+  }
+
   plant = fit.fit_plant(results)
   swept = sweep.run(Job {
     circuit: Circuit.new(plant),
@@ -60,7 +67,7 @@ fn study(results: Lab, settings: Grid, options: Options) -> Study {
   })
 
   var summary = report.headline(plant, picks) + report.tally(swept.counts(), settings.size)
-  if picks.first() is some(best) { summary += report.cautions(swept, best) }
+  if picks.first() is some(best) { summary += report.cautions(swept, best, results.surveys) }
   summary += fit_report.cautions(plant, checks)
 
   var sections: List<Text> = [summary]

@@ -177,7 +177,9 @@ test "it warns if the separator's sharpness had to be held at its limit" with sc
   with_tool(() => {
     ran = run_close_runs()
     expect ran.stdout.contains("sharpness 10.00, ")
+    expect ran.stdout.starts_with("Recommended: 90 t/h at 1100 rpm")
     expect cautions_of(ran) == [
+      "that's over 10% outside the surveyed speeds, so survey nearer to it first.",
       "the surveys don't show how sharp the separator is, so don't rely on speeds far from theirs.",
     ]
   })

@@ -1,10 +1,11 @@
 // The report's sections on the sweep: what's recommended, how the settings ended, and why.
 import unicode { Align }
 import ./grid { Point, as_text }
-import ./lab { Lab }
+import ./lab { Lab, Survey }
 import ./outcome { Steady, Stream }
 import ./plant { Plant }
 import ./sieves
+import ./surveyed_speeds { is_over_ten_percent_outside }
 import ./sweep { Counts, Pick, Sweep }
 import ./targets { Target }
 
@@ -21,8 +22,15 @@ pub fn tally(counts: Counts, tried: Int) -> Text {
     + "{counts.unresolved.with_commas()} unresolved.\n"
 }
 
-// Returns a line for each reason that a higher output than the best one might be possible.
-pub fn cautions(swept: Sweep, best: Pick) -> Text {
+pub const far_caution =
+  "Caution: that's over 10% outside the surveyed speeds, so survey nearer to it first.\n"
+
+// Returns a line for each reason that the best setting might be bettered, or might not work.
+pub fn cautions(swept: Sweep, best: Pick, surveys: [Survey]) -> Text {
+  claim if is_over_ten_percent_outside(best.point.speed_rpm, surveys) {
+    result.contains(far_caution)
+  }
+
   var lines = ""
   columns = swept.job.grid.speeds.size()
   start_of_row = best.index - best.index % columns
@@ -33,6 +41,8 @@ pub fn cautions(swept: Sweep, best: Pick) -> Text {
   if swept.verdicts.has_before(:unresolved, start_of_row) {
     lines.add("Caution: a higher feed rate is unresolved, and may work with more --max-passes.\n")
   }
+
+  if surveyed_speeds.is_far(best.point.speed_rpm, surveys) { lines.add(far_caution) }
 
   lines
 }
