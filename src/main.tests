@@ -274,3 +274,20 @@ test "10% is measured on the digits that were written" with scenarios {
     expect is_called_far(["909.090909090909"], "1000")
   })
 }
+
+const slow_range_report: Str = embed "../test/reports/slow_range.txt"
+const fast_range_report: Str = embed "../test/reports/fast_range.txt"
+
+test "it says when the speeds that were tried may all be too slow" with scenarios {
+  with_tool(() => {
+    expect run_command("works.json --feed 82:90:2 --speed 600:900:10 --best 1")
+      == CommandResult { exit_code: 0, stdout: slow_range_report }
+  })
+}
+
+test "it says when the speeds that were tried may all be too fast" with scenarios {
+  with_tool(() => {
+    expect run_command("works.json --feed 91:95:1 --speed 1300:1600:50 --best 1")
+      == CommandResult { exit_code: 0, stdout: fast_range_report }
+  })
+}
