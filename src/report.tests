@@ -1,4 +1,8 @@
-import ./samples { steady_passing }
+import ./circuit { Circuit }
+import ./job { Job }
+import ./plant { Setting }
+import ./samples { cement, grid_of, lab_of, steady_passing }
+import ./targets { Verdict, judge }
 
 type Hundredths = Int where 10 <= it <= 9_990
 
@@ -32,4 +36,79 @@ test "a product that's at a limit meets it, and one that's just 0.01 past it pla
   expect judgment(Target { sieve: 1, min_passing: 75.0, max_passing: 75.0 }, 75.0) == "met"
   expect judgment(Target { sieve: 1, max_passing: 99.99 }, 100.0) == "MISSED"
   expect judgment(Target { sieve: 1, min_passing: 0.01 }, 0.0) == "MISSED"
+}
+
+// A small grid on the works, which was surveyed at 1000 rpm.
+data Search {
+  first_feed: Int where 60 <= it <= 110,
+  feeds: Int where 1 <= it <= 5,
+  first_speed: Int where 600 <= it <= 1400,
+  speeds: Int where 1 <= it <= 5,
+  past_last_speed: Int where 0 <= it < 100,
+  max_passes: Int where 10 <= it <= 60,
+}
+
+fn verdict_alone(job: Job, feed: Int, speed: Int) -> Verdict {
+  setting = Setting { feed_tph: F64(feed), speed_rpm: F64(speed) }
+  judge(job.circuit.circulate(setting, job.max_passes), job.targets)
+}
+
+// Compares the cautions with those that follow from each setting's own verdict, and counts them.
+fn Search.check_cautions(self) -> Int {
+  feeds = List.filled_by(@feeds, i => @first_feed + 10 * i)
+  speeds = List.filled_by(@speeds, i => @first_speed + 100 * i)
+  (highest, fastest) = (feeds[@feeds - 1], speeds[@speeds - 1])
+  swept = sweep.run(Job {
+    circuit: Circuit.new(samples.works()),
+    grid: grid_of("{feeds[0]}:{highest}:10", "{speeds[0]}:{fastest + @past_last_speed}:100"),
+    targets: cement,
+    max_passes: @max_passes,
+  })
+
+  [best] = swept.best(1) else return 0
+  (feed, speed) = (best.point.feed_tph.to_int(:down), best.point.speed_rpm.to_int(:down))
+  above = feeds.filter(other => other > feed)
+
+  var expected = List<Text>()
+  if @feeds > 1 and feed == highest {
+    expected.push("that's the highest feed rate tried, so a higher one may work too.")
+  }
+
+  if above.any(tph => speeds.any(rpm => verdict_alone(swept.job, tph, rpm) is :unresolved)) {
+    expected.push("a higher feed rate is unresolved, and may work with more --max-passes.")
+  }
+
+  if @speeds > 1 and above.any(tph => verdict_alone(swept.job, tph, fastest) is :off_target) {
+    expected.push("a faster separator than any tried may give more output.")
+  }
+
+  if @speeds > 1 and speed == speeds[0] {
+    expected.push("that's the slowest speed tried, so a slower one may do better.")
+  }
+
+  if not (900 <= speed <= 1100) {
+    expected.push("that's over 10% outside the surveyed speeds, so survey nearer to it first.")
+  }
+
+  lab = lab_of(samples.works(), [Setting { feed_tph: 90.0, speed_rpm: 1000.0 }], places: 1)
+  expect cautions(swept, best, lab.surveys) == expected.map(line => "Caution: {line}\n").join("")
+  expected.size
+}
+
+test "a recommendation has just the cautions that its grid calls for, in order" (search: Search) {
+  _ = search.check_cautions()
+}
+
+test "four cautions can come at once, but the two on the range need several speeds" {
+  search = Search {
+    first_feed: 80,
+    feeds: 5,
+    first_speed: 700,
+    speeds: 2,
+    past_last_speed: 50,
+    max_passes: 14,
+  }
+
+  expect search.check_cautions() == 4
+  expect Search { ..search, speeds: 1 }.check_cautions() == 2
 }
