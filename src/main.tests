@@ -291,3 +291,17 @@ test "it says when the speeds that were tried may all be too fast" with scenario
       == CommandResult { exit_code: 0, stdout: fast_range_report }
   })
 }
+
+test "a recommendation's cautions come in order, and before the surveys'" with scenarios {
+  with_tool(() => {
+    ran = run_changed(": 240", ": 215", "--feed 70:110:10 --speed 800:810:10 --max-passes 22")
+    expect ran.exit_code == 0 and ran.stdout.starts_with("Recommended: 80 t/h at 800 rpm")
+    expect cautions_of(ran) == [
+      "a higher feed rate is unresolved, and may work with more --max-passes.",
+      "a faster separator than any tried may give more output.",
+      "that's the slowest speed tried, so a slower one may do better.",
+      "that's over 10% outside the surveyed speeds, so survey nearer to it first.",
+      "survey 1 put 219.9 t/h through the mill, which is above its capacity.",
+    ]
+  })
+}

@@ -42,6 +42,15 @@ pub fn cautions(swept: Sweep, best: Pick, surveys: [Survey]) -> Text {
     lines.add("Caution: a higher feed rate is unresolved, and may work with more --max-passes.\n")
   }
 
+  // Any setting that settled at a higher feed rate is off target.
+  if columns > 1 and swept.verdicts.ends_a_row(:off_target, columns, rows: best.index / columns) {
+    lines.add("Caution: a faster separator than any tried may give more output.\n")
+  }
+
+  if columns > 1 and best.index == start_of_row {
+    lines.add("Caution: that's the slowest speed tried, so a slower one may do better.\n")
+  }
+
   if surveyed_speeds.is_far(best.point.speed_rpm, surveys) { lines.add(far_caution) }
 
   lines

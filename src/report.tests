@@ -40,7 +40,7 @@ test "a product that's at a limit meets it, and one that's just 0.01 past it pla
 
 // A small grid on the works, which was surveyed at 1000 rpm.
 data Search {
-  first_feed: Int where 60 <= it <= 110,
+  first_feed: Int where 90 <= it <= 160,
   feeds: Int where 1 <= it <= 5,
   first_speed: Int where 600 <= it <= 1400,
   speeds: Int where 1 <= it <= 5,
@@ -99,16 +99,16 @@ test "a recommendation has just the cautions that its grid calls for, in order" 
   _ = search.check_cautions()
 }
 
-test "four cautions can come at once, but the two on the range need several speeds" {
+test "the cautions on the range of speeds need several speeds" {
   search = Search {
-    first_feed: 80,
+    first_feed: 110,
     feeds: 5,
     first_speed: 700,
     speeds: 2,
     past_last_speed: 50,
-    max_passes: 14,
+    max_passes: 60,
   }
 
-  expect search.check_cautions() == 4
-  expect Search { ..search, speeds: 1 }.check_cautions() == 2
+  expect search.check_cautions() == 2
+  expect Search { ..search, speeds: 1 }.check_cautions() == 1
 }

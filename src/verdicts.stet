@@ -130,6 +130,32 @@ pub fn Verdicts.has_before(self, verdict: Verdict, end: Int) -> Bool {
   start_of(@runs, i) < end
 }
 
+// With the list laid out in rows, says whether any of the first few rows ends in a verdict.
+pub fn Verdicts.ends_a_row(self, verdict: Verdict, columns: Int, rows: Int) -> Bool {
+  require columns >= 1
+  claim result == any index, found in @list() {
+    found == verdict and index / columns < rows and index % columns == columns - 1
+  }
+
+  proof unpacks_in_order(self, @runs.size)
+  for i, run in @runs {
+    invariant every index in 0..start_of(@runs, i) {
+      not (@list()[index] == verdict and index / columns < rows and index % columns == columns - 1)
+    }
+
+    proof run_is_in_list(self, i)
+    row = start_of(@runs, i) / columns
+    if run.verdict == verdict and row < rows and row < run.end / columns {
+      spec last = row * columns + columns - 1
+      prove start_of(@runs, i) <= last < run.end and @list()[last] == verdict
+      prove last / columns == row and last % columns == columns - 1
+      return true
+    }
+  }
+
+  false
+}
+
 // Returns the first few indexes that have a verdict.
 pub fn Verdicts.find_first(self, wanted: Verdict, limit: Int) -> List<Size> {
   require limit >= 1

@@ -25,3 +25,16 @@ test "it finds a verdict only before the end" (all: List<Verdict>, wanted: Verdi
   end = Int(at) % (all.size + 1)
   expect verdicts_of(all).has_before(wanted, end) == all[..end].has(wanted)
 }
+
+test "it finds a verdict only at the end of one of the first rows" (
+  all: List<Verdict>,
+  wanted: Verdict,
+) {
+  packed = verdicts_of(all)
+  for columns in 1..=4 {
+    ends = List.filled_by(all.size / columns, row => all[(row + 1) * columns - 1])
+    for rows in 0..=ends.size {
+      expect packed.ends_a_row(wanted, columns, rows) == ends[..rows].has(wanted)
+    }
+  }
+}
