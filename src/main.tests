@@ -305,3 +305,13 @@ test "a recommendation's cautions come in order, and before the surveys'" with s
     ]
   })
 }
+
+const wrong_loads: Str = embed "../test/wrong_loads.json"
+const wrong_loads_report: Str = embed "../test/reports/wrong_loads.txt"
+
+test "a fit that matches the sieves but not the mill's load is poor" with scenarios {
+  with_tool(() => {
+    expect run_on(wrong_loads, "--feed 140:180:10 --speed 700:1200:100 --best 1")
+      == CommandResult { exit_code: 0, stdout: wrong_loads_report }
+  })
+}
