@@ -30,7 +30,7 @@ fn balance(survey: Survey) -> Balance {
     survey,
     inlet: List.filled_by(rejects.size, i => clinker[i] + rejects[i]),
     discharge: List.filled_by(rejects.size, i => product[i] + rejects[i]),
-    load_tph: survey.feed_tph + survey.rejects_tph(),
+    load_tph: survey.load_tph(),
   }
 }
 

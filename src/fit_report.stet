@@ -54,7 +54,7 @@ pub fn cautions(plant: Plant, checks: [Checked]) -> Text {
       )
     }
 
-    load = check.survey.feed_tph + check.survey.rejects_tph()
+    load = check.survey.load_tph()
     if load > plant.capacity_tph {
       lines.add("Caution: survey {index + 1} put {load.to_fixed(1)} t/h through the mill, ")
       lines.add("which is above its capacity.\n")

@@ -74,6 +74,7 @@ pub fn Survey.reject_share(self) -> F64 {
 }
 
 pub fn Survey.rejects_tph(self) -> F64 { @feed_tph * @reject_share() / (1.0 - @reject_share()) }
+pub fn Survey.load_tph(self) -> F64 { @feed_tph + @rejects_tph() }
 
 fn Survey.check(self, path: Str, sieve_count: Int) {
   if [@clinker.size, @discharge.size, @rejects.size, @product.size].any(n => n != sieve_count) {

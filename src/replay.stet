@@ -8,7 +8,10 @@ import ./sieves
 // A fit is poor if it misses a sieve result by more than this many percentage points.
 pub const acceptable_miss = 2.0
 
-pub data Replay { rejects_tph: F64, worst_miss: F64 }
+// It's also poor if it misses the mill's load by more than this share of the survey's own.
+const acceptable_load_miss = 0.05
+
+pub data Replay { rejects_tph: F64, worst_miss: F64, load_miss: F64 }
 
 // Returns none if the plant doesn't settle. The mill's capacity is left out, since it isn't fitted.
 pub fn replay(plant: Plant, survey: Survey, max_passes: Int) -> Replay? {
@@ -29,11 +32,14 @@ pub fn replay(plant: Plant, survey: Survey, max_passes: Int) -> Replay? {
     }
   }
 
-  Replay { rejects_tph: steady.rejects_tph(), worst_miss }
+  load_miss = (steady.load_tph() - survey.load_tph()).abs() / survey.load_tph()
+  Replay { rejects_tph: steady.rejects_tph(), worst_miss, load_miss }
 }
 
 // A miss that's NaN isn't good.
-pub fn Replay.is_good(self) -> Bool { @worst_miss <= acceptable_miss }
+pub fn Replay.is_good(self) -> Bool {
+  @worst_miss <= acceptable_miss and @load_miss <= acceptable_load_miss
+}
 
 fn sample(survey: Survey, stream: Stream) -> Passing {
   match stream {

@@ -61,6 +61,13 @@ test "a wrong result in any sample shows as a miss" {
   expect found.worst_miss.is_near(3.0, 0.1) and not found.is_good()
 }
 
+test "a replay that's exactly at both limits is good, and one that's past either isn't" {
+  at_limits = Replay { rejects_tph: 100.0, worst_miss: 2.0, load_miss: 0.05 }
+  expect at_limits.is_good()
+  expect not Replay { ..at_limits, worst_miss: each(2.000_001, F64.nan()) }.is_good()
+  expect not Replay { ..at_limits, load_miss: each(0.050_001, F64.nan()) }.is_good()
+}
+
 test "a survey is replayed with its own power and clinker, and with no limit on the load" {
   other_day = Plant {
     ..samples.works(),
