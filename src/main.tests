@@ -315,3 +315,15 @@ test "a fit that matches the sieves but not the mill's load is poor" with scenar
       == CommandResult { exit_code: 0, stdout: wrong_loads_report }
   })
 }
+
+const mistyped_power_report: Str = embed "../test/reports/mistyped_power.txt"
+
+test "a mistyped separator power gets a caution, with or without a recommendation" with scenarios {
+  with_tool(() => {
+    ran = run_changed(": 140", ": 1400", "--feed 80:125:5 --speed 700:1500:50 --best 2")
+    expect ran == CommandResult { exit_code: 0, stdout: mistyped_power_report }
+
+    choked = run_changed(": 140", ": 1400", "--feed 200 --speed 600:700:50")
+    expect choked.exit_code == 1 and cautions_of(choked) == cautions_of(ran)
+  })
+}
