@@ -2,6 +2,7 @@ import ./lab { Percent }
 import ./plant { Setting }
 import ./replay
 import ./samples { Variation, lab_of }
+import ./separator { Separator }
 
 const poor_fit = "Caution: the model fits survey 1 poorly, so don't rely on these results.\n"
 
@@ -57,4 +58,56 @@ test "a replay that's over 2 points from a sieve result is poor" {
   expect cautions_on(plant, [survey]) == ""
   survey.discharge[6] -= 0.02
   expect cautions_on(plant, [survey]) == poor_fit
+}
+
+// A survey of the works, whose separator draws 200 kW at 1000 rpm.
+data Metered { hundreds_of_rpm: Int where 10 <= it <= 20, mill_kw: Int where 2000 <= it <= 6000 }
+
+test "a separator's power is questioned if it's off by over 2% of that survey's mill power" (
+  runs: [Metered; 2],
+) {
+  plant = roomy(samples.works())
+  for percent_off in [0.0, 1.999, -1.999, 2.001, -2.001, 3.0] {
+    var surveys = List<Survey>(), expected = ""
+    for index, run in runs {
+      model_kw = F64(run.hundreds_of_rpm.pow(3)) / 5.0
+      drawn_kw = model_kw + percent_off / 100.0 * F64(run.mill_kw)
+      as_run = Plant { ..plant, mill_kw: F64(run.mill_kw) }
+      exact = exact_survey(as_run, speed_rpm: F64(100 * run.hundreds_of_rpm))
+      surveys.push(Survey { ..exact, separator_kw: drawn_kw })
+      if percent_off.abs() > 2.0 {
+        expected.add("Caution: survey {index + 1}'s separator drew {drawn_kw.round()} kW, ")
+        expected.add("but the model gives {model_kw.round()} kW.\n")
+      }
+    }
+
+    expect cautions_on(plant, surveys) == expected
+  }
+}
+
+test "a survey that's exactly at the capacity, or exactly 2% off in power, gets no caution" {
+  survey = Survey { ..exact_survey(samples.works()), separator_kw: each(128.0, 272.0) }
+  full = Plant { ..samples.works(), capacity_tph: survey.load_tph() }
+  expect cautions_on(full, [survey]) == ""
+  expect cautions_on(Plant { ..full, capacity_tph: full.capacity_tph - 0.001 }, [survey])
+    .ends_with("which is above its capacity.\n")
+}
+
+test "each survey has its fit, its capacity and its power in turn, and the sharpness comes last" {
+  works = samples.works()
+  sharp = Separator { ..works.separator, sharpness: max_sharpness }
+  survey = Survey { ..exact_survey(works), separator_kw: 0.0 }
+  unsettled = Checked { survey, replay: none }
+  load = survey.load_tph().to_fixed(1)
+  expect cautions(Plant { ..works, capacity_tph: 100.0, separator: sharp }, [unsettled, unsettled])
+    == """
+      Caution: the model fits survey 1 poorly, so don't rely on these results.
+      Caution: survey 1 put {load} t/h through the mill, which is above its capacity.
+      Caution: survey 1's separator drew 0 kW, but the model gives 200 kW.
+      Caution: the model fits survey 2 poorly, so don't rely on these results.
+      Caution: survey 2 put {load} t/h through the mill, which is above its capacity.
+      Caution: survey 2's separator drew 0 kW, but the model gives 200 kW.
+      Caution: the surveys don't show how sharp the separator is, so don't rely on speeds far from theirs.
+
+      """
 }
