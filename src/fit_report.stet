@@ -5,6 +5,9 @@ import ./replay { Replay }
 import ./report { number_table, percent }
 import ./separator { max_sharpness }
 
+// How far a survey's separator power may be from the model's, as a share of its mill's power.
+const acceptable_power_miss = 0.02
+
 pub data Checked { survey: Survey, replay: Replay? }
 
 pub fn rates(plant: Plant) -> Text {
@@ -58,6 +61,14 @@ pub fn cautions(plant: Plant, checks: [Checked]) -> Text {
     if load > plant.capacity_tph {
       lines.add("Caution: survey {index + 1} put {load.to_fixed(1)} t/h through the mill, ")
       lines.add("which is above its capacity.\n")
+    }
+
+    // A miss that's NaN gets the caution too.
+    drawn_kw = check.survey.separator_kw
+    model_kw = plant.separator.power_at(check.survey.speed_rpm)
+    if not ((model_kw - drawn_kw).abs() / check.survey.mill_kw <= acceptable_power_miss) {
+      lines.add("Caution: survey {index + 1}'s separator drew {drawn_kw.to_fixed(0)} kW, ")
+      lines.add("but the model gives {model_kw.to_fixed(0)} kW.\n")
     }
   }
 

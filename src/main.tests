@@ -104,7 +104,9 @@ test "it warns of surveys that contradict each other, or the capacity" with scen
   with_tool(() => {
     expect cautions_of(run_changed("1150", "700", "--feed 95 --speed 1050")) == [
       "the model fits survey 1 poorly, so don't rely on these results.",
+      "survey 1's separator drew 140 kW, but the model gives 294 kW.",
       "the model fits survey 2 poorly, so don't rely on these results.",
+      "survey 2's separator drew 292 kW, but the model gives 138 kW.",
     ]
 
     expect cautions_of(run_changed(": 240", ": 215", "--feed 95 --speed 1050"))
