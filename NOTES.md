@@ -17,6 +17,7 @@
 6. A setting that loads the mill beyond its capacity is never called settled.
 7. A setting's result doesn't depend on which other settings are tried beside it.
 8. A recommendation that's more than 10% outside the surveyed speeds always has its caution.
+9. A caution never changes a verdict, the recommendation or the exit code.
 
 ## Other rules
 - Among settings with the same output, the slowest separator is best, since it takes the least energy.

@@ -46,6 +46,9 @@ fn study(results: Lab, settings: Grid, options: Options) -> Study {
   claim identical(result.swept.job.targets, results.targets)
   claim identical(result.swept.job.circuit.plant.capacity_tph, results.capacity_tph)
 
+  // Whatever the cautions, there's a recommendation just when some setting is on target.
+  claim result.has_recommendation == result.swept.verdicts.list().has(:on_target)
+
   // A recommendation that's far from the surveys always has its caution.
   claim if result.swept.best(options.best).first() is some(best)
       and is_over_ten_percent_outside(best.point.speed_rpm, results.surveys) {
