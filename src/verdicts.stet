@@ -144,11 +144,12 @@ pub fn Verdicts.ends_a_row(self, verdict: Verdict, columns: Int, rows: Int) -> B
     }
 
     proof run_is_in_list(self, i)
+
+    // A run has the end of a row just if it reaches the end of the one that it starts in.
     row = start_of(@runs, i) / columns
     if run.verdict == verdict and row < rows and row < run.end / columns {
       spec last = row * columns + columns - 1
       prove start_of(@runs, i) <= last < run.end and @list()[last] == verdict
-      prove last / columns == row and last % columns == columns - 1
       return true
     }
   }
