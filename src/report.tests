@@ -112,3 +112,17 @@ test "the cautions on the range of speeds need several speeds" {
   expect search.check_cautions() == 2
   expect Search { ..search, speeds: 1 }.check_cautions() == 1
 }
+
+test "a cement that's too fine at the fastest speed doesn't suggest a faster one" {
+  search = Search {
+    first_feed: 110,
+    feeds: 1,
+    first_speed: 900,
+    speeds: 4,
+    past_last_speed: 0,
+    max_passes: 60,
+  }
+
+  // It's only that 900 rpm is the slowest.
+  expect search.check_cautions() == 1
+}
