@@ -7,12 +7,14 @@ None.
 1. Grains only ever move to the same or a smaller size class.
 2. Mass is conserved: a trip through the mill makes or loses none but by rounding, and the cement that leaves a settled circuit is within 0.01% of the clinker that's fed to it.
 3. Each setting is counted exactly once, as settled, overloaded or unresolved.
-4. Only a settled setting that meets every sieve target is recommended. No limit is loosened, except that a `min_passing` of 100 is taken as 99.95.
-5. No setting that meets the targets has a higher output than the one that's recommended.
+4. Only a setting that holds is recommended: it settles within capacity and meets every sieve target, as fitted and in every condition of drift. No limit is loosened, except that a `min_passing` of 100 is taken as 99.95.
+5. No setting that holds has a higher output than the one that's recommended, or the same output at a lower speed.
 6. A setting that loads the mill beyond its capacity is never called settled.
-7. A setting's result doesn't depend on which other settings are tried beside it.
+7. A setting's result, including whether it holds, doesn't depend on which other settings are tried beside it.
 8. A recommendation that's more than 10% outside the surveyed speeds always has its caution.
 9. A caution never changes a verdict, the recommendation or the exit code.
+10. Drift never changes the fit or a verdict as fitted.
+11. Each setting that's on target is counted exactly once, as holding or fragile.
 
 ## Other rules
 - Among settings with the same output, the slowest separator is best, since it takes the least energy.
@@ -27,3 +29,6 @@ None.
 - A survey that doesn't settle when it's replayed fits poorly. Its separator's power is still compared.
 - A setting whose flows stop changing without balancing is unresolved. Rounding can cause that where the rejects are hundreds of times the feed, and more passes don't help then.
 - A range stops at its last step that isn't past its end, and its numbers have at most three decimals.
+- A setting that's unresolved in a condition doesn't hold, so more `--max-passes` can turn a fragile setting into one that holds.
+- Under drift, a higher feed rate suggests a faster separator whether it's fragile or off target, so long as it settled as fitted and in every condition.
+- One that's unresolved as fitted gets the caution on unresolved feed rates, however it fares in the conditions.
