@@ -3,6 +3,7 @@ import ./circuit { Circuit }
 import ./grid { Grid, Point }
 import ./model
 import ./outcome { Outcome }
+import ./standing { Standing }
 import ./targets { Target, Verdict }
 
 pub data Job { circuit: Circuit, grid: Grid, targets: List<Target>, max_passes: Int }
@@ -27,10 +28,14 @@ pub spec fn Job.verdict_in(self, row: Int, column: Int) -> Verdict {
   @ending_at(point).verdict(@targets)
 }
 
-// There's one verdict for each setting, and each is in that setting's place.
-pub spec fn Job.is_answered_by(self, verdicts: [Verdict]) -> Bool {
+pub spec fn Job.standing_in(self, row: Int, column: Int) -> Standing {
+  Standing(@verdict_in(row, column))
+}
+
+// There's one standing for each setting, and each is in that setting's place.
+pub spec fn Job.is_answered_by(self, standings: [Standing]) -> Bool {
   columns = @grid.speeds.size()
-  verdicts.size == @grid.size and every index, verdict in verdicts {
-    verdict == @verdict_in(index / columns, index % columns)
+  standings.size == @grid.size and every index, standing in standings {
+    standing == @standing_in(index / columns, index % columns)
   }
 }

@@ -47,7 +47,8 @@ fn study(results: Lab, settings: Grid, options: Options) -> Study {
   claim identical(result.swept.job.circuit.plant.capacity_tph, results.capacity_tph)
 
   // Whatever the cautions, there's a recommendation just when some setting is on target.
-  claim result.has_recommendation == result.swept.verdicts.list().has(:on_target)
+  claim result.has_recommendation
+    == result.swept.standings.list().any(standing => standing.is_on_target())
 
   // A recommendation that's far from the surveys always has its caution.
   claim if result.swept.best(options.best).first() is some(best)
@@ -92,7 +93,7 @@ fn study(results: Lab, settings: Grid, options: Options) -> Study {
 
 fn Study.write(self) {
   io.write_stdout(@text)
-  verdict_table.write(@swept.job.grid, @swept.verdicts, piece => io.write_stdout(piece))
+  verdict_table.write(@swept.job.grid, @swept.standings, piece => io.write_stdout(piece))
 }
 
 fn complain(exit_code: u8, message: Str) -> u8 {

@@ -38,12 +38,13 @@ pub fn cautions(swept: Sweep, best: Pick, surveys: [Survey]) -> Text {
     lines.add("Caution: that's the highest feed rate tried, so a higher one may work too.\n")
   }
 
-  if swept.verdicts.has_before(:unresolved, start_of_row) {
+  if swept.standings.has_before(start_of_row, standing => standing.as_fitted is :unresolved) {
     lines.add("Caution: a higher feed rate is unresolved, and may work with more --max-passes.\n")
   }
 
-  // Any setting that settled at a higher feed rate is off target.
-  if columns > 1 and swept.verdicts.ends_a_row(:off_target, columns, rows: best.index / columns) {
+  rows_above = best.index / columns
+  if columns > 1
+      and swept.standings.ends_a_row(columns, rows_above, standing => standing.always_settles) {
     lines.add("Caution: a faster separator than any tried may give more output.\n")
   }
 

@@ -6,8 +6,9 @@ import ./plain
 import ./plant { Plant, Setting }
 import ./separator { Separator }
 import ./sieves
+import ./standing { Standing }
 import ./targets { Target, Verdict }
-import ./verdicts { Verdicts }
+import ./standings { Standings }
 
 // A plant that makes ordinary cement at about 100 t/h and 1,000 rpm.
 pub fn works() -> Plant {
@@ -102,15 +103,23 @@ pub fn steady_passing(percent: F64) -> Steady {
   steady
 }
 
-pub fn verdicts_of(all: [Verdict]) -> Verdicts {
-  var packed = Verdicts.new()
-  for verdict in all { packed.add(verdict, 1) }
+pub fn standings_of(all: [Standing]) -> Standings {
+  var packed = Standings.new()
+  for standing in all { packed.add(standing, 1) }
   packed
 }
 
-pub fn list_of(packed: Verdicts) -> List<Verdict> {
-  var all = List<Verdict>()
-  for run in packed.runs { all.grow_to(run.end, run.verdict) }
+pub fn without_drift(all: [Verdict]) -> Standings {
+  standings_of(all.map(verdict => Standing(verdict)))
+}
+
+pub fn verdicts_in(packed: Standings) -> List<Verdict> {
+  list_of(packed).map(standing => standing.as_fitted)
+}
+
+pub fn list_of(packed: Standings) -> List<Standing> {
+  var all = List<Standing>()
+  for run in packed.runs { all.grow_to(run.end, run.standing) }
   all
 }
 

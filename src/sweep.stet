@@ -1,23 +1,23 @@
 // Tries every setting of a grid, on all cores, and picks the best.
 //
-// Only the verdicts are kept. The few settings whose flows are wanted are circulated again, which
+// Only the standings are kept. The few settings whose flows are wanted are circulated again, which
 // gives the same flows to the last bit.
 import ./grid { Point, as_float, is_preferred }
 import ./job { Job }
 import ./outcome { Steady, is_balanced, load_of }
 import ./targets { judge, meets_every_target }
 import ./tiles
-import ./verdicts { Verdicts, start_of, unpacked, unpacks_in_order }
+import ./standings { Standings, start_of, unpacked, unpacks_in_order }
 
-pub type Sweep { pub readonly job: Job, pub readonly verdicts: Verdicts }
-  claim @verdicts.list().size == @job.grid.size
-  claim @job.is_answered_by(@verdicts.list())
+pub type Sweep { pub readonly job: Job, pub readonly standings: Standings }
+  claim @standings.list().size == @job.grid.size
+  claim @job.is_answered_by(@standings.list())
 
 pub fn run(take job: Job) -> Sweep {
   claim identical(result.job, old job)
 
-  verdicts = tiles.try_grid(job)
-  Sweep { job, verdicts }
+  standings = tiles.try_grid(job)
+  Sweep { job, standings }
 }
 
 // Each setting has the verdict that it would get alone, whatever else is in the grid.
@@ -25,7 +25,8 @@ pub proof fn verdict_is_as_alone(swept: Sweep, index: Int) {
   require 0 <= index < swept.job.grid.size
 
   spec job = swept.job
-  claim swept.verdicts.list()[index] == judge(job.outcome_at(job.grid.point(index)), job.targets)
+  claim swept.standings.list()[index].as_fitted
+    == judge(job.outcome_at(job.grid.point(index)), job.targets)
 }
 
 // None is settled unless its flows balance its own feed, within the plant's capacity. One that has
@@ -35,7 +36,7 @@ pub proof fn settled_is_sound(swept: Sweep, index: Int) {
 
   spec job = swept.job
   spec point = job.grid.point(index)
-  spec verdict = swept.verdicts.list()[index]
+  spec verdict = swept.standings.list()[index].as_fitted
   claim if verdict is :on_target | :off_target {
     job.outcome_at(point) is :settled(steady)
       and is_balanced(steady.splits, as_float(point.feed_tph))
@@ -51,24 +52,25 @@ pub data Counts { settled: Int = 0, overloaded: Int = 0, unresolved: Int = 0, on
 
 pub fn Sweep.counts(self) -> Counts {
   claim result.settled + result.overloaded + result.unresolved == @job.grid.size
-  claim result.settled == @verdicts.list().count(verdict => verdict is :on_target | :off_target)
-  claim result.overloaded == @verdicts.list().count(verdict => verdict is :overloaded)
-  claim result.unresolved == @verdicts.list().count(verdict => verdict is :unresolved)
-  claim result.on_target == @verdicts.list().count(verdict => verdict is :on_target)
+  claim result.settled
+    == @standings.list().count(standing => standing.as_fitted is :on_target | :off_target)
+  claim result.overloaded == @standings.list().count(standing => standing.as_fitted is :overloaded)
+  claim result.unresolved == @standings.list().count(standing => standing.as_fitted is :unresolved)
+  claim result.on_target == @standings.list().count(standing => standing.as_fitted is :on_target)
 
   var counts = Counts {}
-  for i, run in @verdicts.runs {
-    invariant counts.settled + counts.overloaded + counts.unresolved == start_of(@verdicts.runs, i)
-    invariant counts.settled
-      == unpacked(@verdicts.runs[..i]).count(verdict => verdict is :on_target | :off_target)
+  for i, run in @standings.runs {
+    invariant counts.settled + counts.overloaded + counts.unresolved == start_of(@standings.runs, i)
+    invariant counts.settled == unpacked(@standings.runs[..i])
+      .count(standing => standing.as_fitted is :on_target | :off_target)
     invariant counts.overloaded
-      == unpacked(@verdicts.runs[..i]).count(verdict => verdict is :overloaded)
+      == unpacked(@standings.runs[..i]).count(standing => standing.as_fitted is :overloaded)
     invariant counts.on_target
-      == unpacked(@verdicts.runs[..i]).count(verdict => verdict is :on_target)
+      == unpacked(@standings.runs[..i]).count(standing => standing.as_fitted is :on_target)
 
-    proof unpacks_in_order(@verdicts, i + 1)
-    count = run.end - start_of(@verdicts.runs, i)
-    match run.verdict {
+    proof unpacks_in_order(@standings, i + 1)
+    count = run.end - start_of(@standings.runs, i)
+    match run.standing.as_fitted {
       :on_target => {
         counts.settled += count
         counts.on_target += count
@@ -90,8 +92,8 @@ pub fn Sweep.best(self, limit: Int) -> List<Pick> {
 
   // Each one has settled, and meets every target.
   claim every pick in result {
-    pick.index < @verdicts.size()
-      and @verdicts.list()[pick.index] is :on_target
+    pick.index < @standings.size()
+      and @standings.list()[pick.index].is_on_target()
       and pick.point == @job.grid.point(pick.index)
       and meets_every_target(pick.steady.splits, @job.targets)
   }
@@ -103,18 +105,19 @@ pub fn Sweep.best(self, limit: Int) -> List<Pick> {
   }
 
   // As many as possible are listed, in order.
-  claim result.size == min(limit, @verdicts.list().count(verdict => verdict is :on_target))
+  claim result.size
+    == min(limit, @standings.list().count(standing => standing.as_fitted is :on_target))
   claim every rank in 1..result.size { result[rank - 1].index < result[rank].index }
 
   // None that's on target has more output than the first, or the same output at a lower speed.
-  claim every index, verdict in @verdicts.list() {
-    if verdict is :on_target {
+  claim every index, standing in @standings.list() {
+    if standing.is_on_target() {
       result.size > 0 and not is_preferred(@job.grid.point(index), result[0].point)
     }
   }
 
-  indexes = @verdicts.find_first(:on_target, limit)
-  proof unpacks_in_order(@verdicts, @verdicts.runs.size)
+  indexes = @standings.find_first(limit, standing => standing.is_on_target())
+  proof unpacks_in_order(@standings, @standings.runs.size)
   indexes.map(index => @pick(index))
 }
 

@@ -2,7 +2,7 @@ import ./circuit { Circuit }
 import ./grid { Grid }
 import ./plain
 import ./plant { Plant, Setting }
-import ./samples { Variation, cement, grid_of, list_of }
+import ./samples { Variation, cement, grid_of, verdicts_in }
 import ./targets { Verdict }
 
 fn sweep_of(plant: Plant, grid: Grid, max_passes: Int = 2000) -> Sweep {
@@ -30,7 +30,7 @@ test "it finds what a search with the plain model finds" {
   }
 
   expect expected.has(each(Verdict.on_target, :off_target, :overloaded))
-  expect list_of(swept.verdicts) == expected
+  expect verdicts_in(swept.standings) == expected
   expect swept.best(1000).map(pick => pick.point.setting()) == on_target
   expect swept.best(3).map(pick => pick.point.setting()) == on_target[..3]
 }
@@ -44,7 +44,7 @@ test "each setting gets its own verdict, and is counted once, whatever the grid'
   (feeds, speeds) = (Int(rows % 6) + 1, Int(columns % 9) + 1)
   grid = grid_of("40:{40 * feeds}:40", "300:{300 * speeds}:300")
   swept = sweep_of(variation.plant(), grid, max_passes)
-  for index, verdict in list_of(swept.verdicts) {
+  for index, verdict in verdicts_in(swept.standings) {
     expect verdict == judge(swept.job.outcome_at(grid.point(index)), cement)
   }
 

@@ -11,7 +11,8 @@ import ./job { Job }
 import ./lane_verdicts { LaneVerdicts }
 import ./lanes { Lanes, Separators }
 import ./rows { lane_count }
-import ./verdicts { Verdicts }
+import ./standing { Standing }
+import ./standings { Standings }
 
 // Larger tiles would spend less on preparing, but share the work less evenly and take more cache.
 const patches_across = 16
@@ -51,8 +52,8 @@ fn Span.piece(self, n: Int, size: Int) -> Span {
 
 spec fn Span.cut(self, n: Int, size: Int) -> Int { min(@start + n * size, @end) }
 
-// Returns every setting's verdict, in the grid's order.
-pub fn try_grid(job: Job) -> Verdicts {
+// Returns every setting's standing, in the grid's order.
+pub fn try_grid(job: Job) -> Standings {
   claim job.is_answered_by(result.list())
 
   patch = patch_shape(job.grid)
@@ -85,7 +86,7 @@ fn spread(range: Range, count: Int) -> F64 {
   F64(min(count, range.size()) - 1) * as_float(range.step) / middle
 }
 
-fn try_in_tiles(job: Job, patch: Shape, tile: Shape) -> Verdicts {
+fn try_in_tiles(job: Job, patch: Shape, tile: Shape) -> Standings {
   require patch.height * patch.width == lane_count
   claim job.is_answered_by(result.list())
 
@@ -97,7 +98,7 @@ fn try_in_tiles(job: Job, patch: Shape, tile: Shape) -> Verdicts {
   )
 
   spec columns = all_columns(job)
-  var found = Verdicts.new()
+  var found = Standings.new()
   for n, part in parts {
     invariant found.list() == area(job, 0, rows.cut(n, part_height), columns)
 
@@ -109,11 +110,11 @@ fn try_in_tiles(job: Job, patch: Shape, tile: Shape) -> Verdicts {
   found
 }
 
-fn try_rows(job: Job, patch: Shape, tile: Shape, rows: Span) -> Verdicts {
+fn try_rows(job: Job, patch: Shape, tile: Shape, rows: Span) -> Standings {
   proved require patch.height * patch.width == lane_count and rows.end <= job.grid.feeds.size()
   claim result.list() == area(job, rows.start, rows.end, all_columns(job))
 
-  var found = Verdicts.new()
+  var found = Standings.new()
   for n in 0..rows.pieces(tile.height) {
     invariant found.list() == area(job, rows.start, rows.cut(n, tile.height), all_columns(job))
 
@@ -125,7 +126,7 @@ fn try_rows(job: Job, patch: Shape, tile: Shape, rows: Span) -> Verdicts {
   found
 }
 
-fn add_band(edit found: Verdicts, job: Job, patch: Shape, band: Span, tile_width: Int) {
+fn add_band(edit found: Standings, job: Job, patch: Shape, band: Span, tile_width: Int) {
   proved require patch.height * patch.width == lane_count and band.end <= job.grid.feeds.size()
   proved require tile_width >= 1
   claim found.list() == old found.list() + area(job, band.start, band.end, all_columns(job))
@@ -151,8 +152,8 @@ fn add_band(edit found: Verdicts, job: Job, patch: Shape, band: Span, tile_width
 
 fn all_columns(job: Job) -> Span { Span { start: 0, end: job.grid.speeds.size() } }
 
-// Returns the tile's verdicts, row by row.
-fn try_tile(job: Job, patch: Shape, band: Span, columns: Span) -> Verdicts {
+// Returns the tile's standings, row by row.
+fn try_tile(job: Job, patch: Shape, band: Span, columns: Span) -> Standings {
   proved require patch.height * patch.width == lane_count
   proved require band.end <= job.grid.feeds.size() and columns.end <= job.grid.speeds.size()
   claim result.list() == area(job, band.start, band.end, columns)
@@ -161,7 +162,7 @@ fn try_tile(job: Job, patch: Shape, band: Span, columns: Span) -> Verdicts {
     separators_for(job, columns.piece(n, patch.width), patch.width)
   })
 
-  var found = Verdicts.new(), flows = Lanes.new(job.circuit, job.targets)
+  var found = Standings.new(), flows = Lanes.new(job.circuit, job.targets)
   for strip in 0..band.pieces(patch.height) {
     invariant found.list() == area(job, band.start, band.cut(strip, patch.height), columns)
 
@@ -209,7 +210,7 @@ fn feed(edit flows: Lanes, job: Job, rows: Span, patch: Shape) {
 
 // Adds the verdicts of patches that lie side by side, leaving out the spare lanes.
 fn add_patches(
-  edit found: Verdicts,
+  edit found: Standings,
   patches: [LaneVerdicts],
   patch_width: Int,
   rows: Span,
@@ -226,7 +227,7 @@ fn add_patches(
   first = patches[0].at(0)
   if patches.all(patch => patch.all_are(first)) {
     proof patches_are_alike(patches, patch_width, job, rows, columns, first)
-    found.add(first, rows.size() * columns.size())
+    found.add(Standing(first), rows.size() * columns.size())
     return
   }
 
@@ -242,7 +243,7 @@ fn add_patches(
           == above + line(job, rows.start + row, columns.start, piece.start + k)
 
         verdict = patch.at(row * patch_width + k)
-        found.add(verdict, 1)
+        found.add(Standing(verdict), 1)
       }
     }
   }

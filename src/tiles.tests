@@ -1,5 +1,5 @@
 import ./circuit { Circuit }
-import ./samples { Variation, cement, grid_of, list_of }
+import ./samples { Variation, cement, grid_of, verdicts_in }
 import ./targets { Verdict, judge }
 
 fn job_of(feeds: Str, speeds: Str) -> Job {
@@ -15,14 +15,14 @@ test "each setting gets its own verdict, whatever the patches' shape" {
   job = job_of("60:240:10", "600:1800:150")
   patch = each(patch_shapes())
   tile = Shape { height: 2 * patch.height, width: 2 * patch.width }
-  expect list_of(try_in_tiles(job, patch, tile)) == one_by_one(job)
+  expect verdicts_in(try_in_tiles(job, patch, tile)) == one_by_one(job)
 }
 
 test "tiles that end alike throughout join up with those that don't" {
   job = job_of("40:400:10", "600:1800:20")
   found = try_in_tiles(job, Shape { height: 8, width: 16 }, Shape { height: 16, width: 32 })
-  expect list_of(found) == one_by_one(job)
-  expect list_of(found).has(each(Verdict.on_target, :off_target, :overloaded))
+  expect verdicts_in(found) == one_by_one(job)
+  expect verdicts_in(found).has(each(Verdict.on_target, :off_target, :overloaded))
 }
 
 test "a grid with more bands than parts gives each part several" {
@@ -30,7 +30,7 @@ test "a grid with more bands than parts gives each part several" {
   job = Job { ..job_of("200:405:0.1", "300"), max_passes: 1 }
   found = try_in_tiles(job, Shape { height: 1, width: 128 }, Shape { height: 1, width: 128 })
   expect job.grid.size > 2 * most_parts and found.runs.size == 2
-  expect list_of(found) == one_by_one(job)
+  expect verdicts_in(found) == one_by_one(job)
 }
 
 test "a generated grid gets the verdicts of its settings alone" (
@@ -45,7 +45,7 @@ test "a generated grid gets the verdicts of its settings alone" (
   )
 
   job = Job { circuit: Circuit.new(variation.plant()), grid, targets: cement, max_passes }
-  expect list_of(try_grid(job)) == one_by_one(job)
+  expect verdicts_in(try_grid(job)) == one_by_one(job)
 }
 
 test "a patch lies along the grid's longer or finer side" {

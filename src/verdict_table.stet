@@ -1,7 +1,7 @@
 // Lists every setting under its verdict, in a table with a row for each feed rate.
 import ./grid { Grid, Range, as_text }
 import ./targets { Verdict }
-import ./verdicts { Verdicts, start_of }
+import ./standings { Standings, start_of }
 
 const column_gap = 2
 const piece_bytes = 16 * 1024
@@ -15,14 +15,18 @@ table Column | verdict: Verdict | title: Str {
 
 // Writes the table in pieces. A fine grid's table is the largest thing in the program, so its lines
 // are made twice, first to measure the columns, and aren't kept.
-pub fn write<E>(grid: Grid, verdicts: Verdicts, add: fn(Str) fails E) {
-  require verdicts.size() == grid.size
+pub fn write<E>(grid: Grid, standings: Standings, add: fn(Str) fails E) {
+  require standings.size() == grid.size
 
   var widths = List.filled(1 + Column.all.size, 0)
-  each_line(grid, verdicts, cells => for i, cell in cells { widths[i] = max(widths[i], cell.size) })
+  each_line(
+    grid,
+    standings,
+    cells => for i, cell in cells { widths[i] = max(widths[i], cell.size) },
+  )
 
   var piece = ""
-  each_line(grid, verdicts, cells => {
+  each_line(grid, standings, cells => {
     if piece.size >= piece_bytes {
       add(piece)
       piece.clear()
@@ -37,39 +41,39 @@ pub fn write<E>(grid: Grid, verdicts: Verdicts, add: fn(Str) fails E) {
 }
 
 // The cells have ranges of speeds, and neighboring feed rates that fare alike share a line.
-fn each_line<E>(grid: Grid, verdicts: Verdicts, handle: fn([Text]) fails E) {
+fn each_line<E>(grid: Grid, standings: Standings, handle: fn([Text]) fails E) {
   handle(["feed t/h"] + Column.all.map(column => "{column.title}"))
   var first = 0
   while first < grid.feeds.size() {
-    own = row_of(grid, verdicts, first)
-    end = end_of_rows_like(own, grid, verdicts, first)
+    own = row_of(grid, standings, first)
+    end = end_of_rows_like(own, grid, standings, first)
     feeds = span(grid.feed_of_row(end - 1), grid.feed_of_row(first))
     handle([feeds] + Column.all.map(column => speeds_with(column.verdict, grid.speeds, own)))
     first = end
   }
 }
 
-fn row_of(grid: Grid, verdicts: Verdicts, row: Int) -> Verdicts {
+fn row_of(grid: Grid, standings: Standings, row: Int) -> Standings {
   columns = grid.speeds.size()
-  verdicts.part(row * columns, (row + 1) * columns)
+  standings.part(row * columns, (row + 1) * columns)
 }
 
 // Returns the first row after this one that differs from it, or else the number of rows.
-fn end_of_rows_like(own: Verdicts, grid: Grid, verdicts: Verdicts, row: Int) -> Int {
+fn end_of_rows_like(own: Standings, grid: Grid, standings: Standings, row: Int) -> Int {
   columns = grid.speeds.size()
   if own.runs.size == 1 {
-    return verdicts.runs[verdicts.find_run(row * columns)].end / columns
+    return standings.runs[standings.find_run(row * columns)].end / columns
   }
 
   var end = row + 1
-  while end < grid.feeds.size() and row_of(grid, verdicts, end) == own { end += 1 }
+  while end < grid.feeds.size() and row_of(grid, standings, end) == own { end += 1 }
   end
 }
 
-fn speeds_with(wanted: Verdict, speeds: Range, row: Verdicts) -> Text {
+fn speeds_with(wanted: Verdict, speeds: Range, row: Standings) -> Text {
   var spans = List<Text>()
   for i, run in row.runs {
-    if run.verdict == wanted {
+    if run.standing.as_fitted == wanted {
       spans.push(span(speeds.at(start_of(row.runs, i)), speeds.at(run.end - 1)))
     }
   }

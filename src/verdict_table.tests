@@ -1,7 +1,7 @@
 import unicode
-import ./samples { grid_of, verdicts_of }
+import ./samples { grid_of, without_drift }
 
-fn format(grid: Grid, all: Verdicts) -> Text {
+fn format(grid: Grid, all: Standings) -> Text {
   var whole = ""
   write(grid, all, piece => whole.add(piece))
   whole
@@ -10,7 +10,7 @@ fn format(grid: Grid, all: Verdicts) -> Text {
 test "it joins runs of speeds, and feed rates that fare alike" {
   choked: List<Verdict> = [:off_target, :overloaded, :overloaded, :overloaded]
   mixed: List<Verdict> = [:off_target, :on_target, :unresolved, :off_target]
-  all = verdicts_of(choked + choked + mixed)
+  all = without_drift(choked + choked + mixed)
   expect format(grid_of("99.5:100.5:0.5", "700:1000:100"), all).lines() == [
     "feed t/h   on target  off target  overloaded  unresolved",
     "100-100.5  -          700         800-1000    -",
@@ -19,7 +19,7 @@ test "it joins runs of speeds, and feed rates that fare alike" {
 }
 
 test "a run that covers whole rows joins just those" {
-  all = verdicts_of(List.filled(7, Verdict.overloaded) + List.filled(5, Verdict.on_target))
+  all = without_drift(List.filled(7, Verdict.overloaded) + List.filled(5, Verdict.on_target))
   expect format(grid_of("1:6:1", "1:2:1"), all).lines()[1..] == [
     "4-6       -          -           1-2         -",
     "3         2          -           1           -",
@@ -28,7 +28,7 @@ test "a run that covers whole rows joins just those" {
 }
 
 test "a table of several pieces has every line, lined up as the report's other tables are" {
-  all = verdicts_of(List.filled_by(3 * 1200, i => Verdict.all[i % 4]))
+  all = without_drift(List.filled_by(3 * 1200, i => Verdict.all[i % 4]))
   whole = format(grid_of("1:1200:1", "1000.125:1000.375:0.125"), all)
   expect whole.size > 2 * piece_bytes and whole.lines().size == 1 + 1200
 
@@ -56,7 +56,7 @@ test "read back, the table has each setting exactly once, under its own verdict"
 ) {
   verdicts = choices.flat_map(choice => copy patterns[Int(choice % 3)][..])
   var seen = List.filled(30, 0)
-  for line in format(grid_of("1:6:1", "1:5:1"), verdicts_of(verdicts)).lines()[1..] {
+  for line in format(grid_of("1:6:1", "1:5:1"), without_drift(verdicts)).lines()[1..] {
     cells = line.words().list()
     for feed in numbers_in(cells[0]) {
       for column, verdict in [Verdict.on_target, :off_target, :overloaded, :unresolved] {

@@ -6,19 +6,23 @@ import /src/model
 import /src/plant { Setting }
 import /src/rows { Block, WideRow, every_lane_has, lane_of, row_count, row_size }
 import /src/targets { Target, Verdict, are_same }
-import /src/verdicts { repeated }
+import /src/standings { repeated }
 
-// The verdicts in part of one row.
-spec fn line(job: Job, row: Int, from: Int, to: Int) -> [Verdict] {
+// The standings in part of one row.
+spec fn line(job: Job, row: Int, from: Int, to: Int) -> [Standing] {
   claim result.size == max(to - from, 0)
-  claim every k, verdict in result { verdict == job.verdict_in(row, from + k) }
+  claim every k, standing in result { standing == job.standing_in(row, from + k) }
   decreases to - from
 
-  if to <= from { [] } else { line(job, row, from, to - 1) + [job.verdict_in(row, to - 1)] }
+  if to <= from {
+    []
+  } else {
+    line(job, row, from, to - 1) + [job.standing_in(row, to - 1)]
+  }
 }
 
-// The verdicts in a rectangle, row by row.
-spec fn area(job: Job, top: Int, bottom: Int, columns: Span) -> [Verdict] {
+// The standings in a rectangle, row by row.
+spec fn area(job: Job, top: Int, bottom: Int, columns: Span) -> [Standing] {
   decreases bottom - top
 
   if bottom <= top { return [] }
@@ -61,7 +65,7 @@ proof fn whole_area_answers(job: Job) {
   spec width = job.grid.speeds.size()
   area_size(job, 0, height, all_columns(job))
   prove every index in 0..all.size {
-    all[index] == job.verdict_in(index / width, index % width)
+    all[index] == job.standing_in(index / width, index % width)
   } by {
     line_of_area(job, 0, height, all_columns(job), index / width)
   }
@@ -181,7 +185,8 @@ proof fn patches_are_alike(
     every lane in 0..lane_count { patch.gives(lane, verdict) }
   }
 
-  claim area(job, rows.start, rows.end, columns) == repeated(rows.size() * columns.size(), verdict)
+  claim area(job, rows.start, rows.end, columns)
+    == repeated(rows.size() * columns.size(), Standing(verdict))
 
   prove every row in rows.start..rows.end {
     every column in columns.start..columns.end { job.verdict_in(row, column) == verdict }
@@ -192,17 +197,17 @@ proof fn patches_are_alike(
       and columns.piece(n, patch_width).start + k == column
   }
 
-  area_is_alike(job, rows.start, rows.end, columns, verdict)
+  area_is_alike(job, rows.start, rows.end, columns, Standing(verdict))
   area_size(job, rows.start, rows.end, columns)
 }
 
-proof fn area_is_alike(job: Job, top: Int, bottom: Int, columns: Span, verdict: Verdict) {
+proof fn area_is_alike(job: Job, top: Int, bottom: Int, columns: Span, standing: Standing) {
   require every row in top..bottom {
-    every column in columns.start..columns.end { job.verdict_in(row, column) == verdict }
+    every column in columns.start..columns.end { job.standing_in(row, column) == standing }
   }
 
-  claim every item in area(job, top, bottom, columns) { item == verdict }
+  claim every item in area(job, top, bottom, columns) { item == standing }
   decreases bottom - top
 
-  if top < bottom { area_is_alike(job, top, bottom - 1, columns, verdict) }
+  if top < bottom { area_is_alike(job, top, bottom - 1, columns, standing) }
 }

@@ -1,59 +1,59 @@
-// A list of verdicts that stores each run of equal ones just once. Neighboring settings nearly
+// A list of standings that stores each run of equal ones just once. Neighboring settings nearly
 // always end alike, so a grid takes a few runs for each row, however many speeds it has.
-import ./targets { Verdict }
+import ./standing { Standing }
 
 // A run starts where the one before it ends.
-pub data Run { end: Size, verdict: Verdict }
+pub data Run { end: Size, standing: Standing }
 
-// No run is empty or has its neighbor's verdict, so equal lists have equal runs.
-pub type Verdicts { pub readonly runs: List<Run> = [] }
+// No run is empty or has its neighbor's standing, so equal lists have equal runs.
+pub type Standings { pub readonly runs: List<Run> = [] }
   claim every i, run in @runs { run.end > start_of(@runs, i) }
-  claim every i in 1..@runs.size { @runs[i - 1].verdict != @runs[i].verdict }
+  claim every i in 1..@runs.size { @runs[i - 1].standing != @runs[i].standing }
 
 pub fn start_of(runs: [Run], i: Int) -> Size {
   if i == 0 { 0 } else { runs[i - 1].end }
 }
 
-pub fn Verdicts.new() -> Verdicts {
+pub fn Standings.new() -> Standings {
   claim result.list().is_empty()
 
-  Verdicts {}
+  Standings {}
 }
 
-pub fn Verdicts.size(self) -> Size {
+pub fn Standings.size(self) -> Size {
   claim result == start_of(@runs, @runs.size) and result == @list().size
 
   proof unpacks_in_order(self, @runs.size)
   start_of(@runs, @runs.size)
 }
 
-pub spec fn repeated(count: Int, verdict: Verdict) -> [Verdict] {
+pub spec fn repeated(count: Int, standing: Standing) -> [Standing] {
   claim result.size == max(count, 0)
-  claim every item in result { item == verdict }
+  claim every item in result { item == standing }
   decreases count
 
-  if count <= 0 { [] } else { repeated(count - 1, verdict) + [verdict] }
+  if count <= 0 { [] } else { repeated(count - 1, standing) + [standing] }
 }
 
-// The verdicts that some runs stand for, one by one.
-pub spec fn unpacked(runs: [Run]) -> [Verdict] {
+// The standings that some runs stand for, one by one.
+pub spec fn unpacked(runs: [Run]) -> [Standing] {
   decreases runs.size
 
   last = runs.last() else return []
   earlier = unpacked(runs[..runs.size - 1])
-  earlier + repeated(last.end - earlier.size, last.verdict)
+  earlier + repeated(last.end - earlier.size, last.standing)
 }
 
-pub spec fn Verdicts.list(self) -> [Verdict] { unpacked(@runs) }
+pub spec fn Standings.list(self) -> [Standing] { unpacked(@runs) }
 
 // The first few runs stand for the start of the list.
-pub proof fn unpacks_in_order(all: Verdicts, i: Int) {
+pub proof fn unpacks_in_order(all: Standings, i: Int) {
   require 0 <= i <= all.runs.size
   claim unpacked(all.runs[..i]).size == start_of(all.runs, i)
   claim if i > 0 {
     unpacked(all.runs[..i])
       == unpacked(all.runs[..i - 1])
-        + repeated(all.runs[i - 1].end - start_of(all.runs, i - 1), all.runs[i - 1].verdict)
+        + repeated(all.runs[i - 1].end - start_of(all.runs, i - 1), all.runs[i - 1].standing)
   }
 
   decreases i
@@ -70,8 +70,8 @@ pub proof fn starts_with_runs(runs: [Run], i: Int) {
   if i < runs.size { starts_with_runs(runs[..runs.size - 1], i) }
 }
 
-// Returns which of the runs has the verdict at an index.
-pub fn Verdicts.find_run(self, index: Int) -> Int {
+// Returns which of the runs has the standing at an index.
+pub fn Standings.find_run(self, index: Int) -> Int {
   claim 0 <= result <= @runs.size
   claim if index >= 0 { start_of(@runs, result) <= index }
   claim if result < @runs.size { index < @runs[result].end }
@@ -79,20 +79,20 @@ pub fn Verdicts.find_run(self, index: Int) -> Int {
   @runs.partition_point(run => run.end <= index)
 }
 
-pub fn Verdicts.add(edit self, verdict: Verdict, count: Int) {
+pub fn Standings.add(edit self, standing: Standing, count: Int) {
   require count >= 1
-  claim @list() == old @list() + repeated(count, verdict)
+  claim @list() == old @list() + repeated(count, standing)
 
   end = @size() + count
-  if @runs.last()?.verdict == verdict {
+  if @runs.last()?.standing == standing {
     @runs[@runs.size - 1].end = end
   } else {
-    @runs.push(Run { end, verdict })
+    @runs.push(Run { end, standing: standing })
   }
 }
 
-// Adds another list's verdicts, from one index up to another.
-pub fn Verdicts.add_part(edit self, other: Verdicts, from: Int, to: Int) {
+// Adds another list's standings, from one index up to another.
+pub fn Standings.add_part(edit self, other: Standings, from: Int, to: Int) {
   require 0 <= from <= to <= other.size()
   claim @list() == old @list() + other.list()[from..to]
 
@@ -105,51 +105,56 @@ pub fn Verdicts.add_part(edit self, other: Verdicts, from: Int, to: Int) {
     if at == to { break }
     proof run_is_in_list(other, first + i)
     end = min(run.end, to)
-    @add(run.verdict, end - at)
+    @add(run.standing, end - at)
     at = end
   }
 }
 
-pub fn Verdicts.append(edit self, other: Verdicts) {
+pub fn Standings.append(edit self, other: Standings) {
   claim @list() == old @list() + other.list()
 
   @add_part(other, 0, other.size())
 }
 
-pub fn Verdicts.part(self, from: Int, to: Int) -> Verdicts {
+pub fn Standings.part(self, from: Int, to: Int) -> Standings {
   require 0 <= from <= to <= @size()
   claim result.list() == @list()[from..to]
 
-  var part = Verdicts.new()
+  var part = Standings.new()
   part.add_part(self, from, to)
   part
 }
 
-pub fn Verdicts.has_before(self, verdict: Verdict, end: Int) -> Bool {
-  i = @runs.find_where(run => run.verdict == verdict) else return false
+pub fn Standings.has_before(self, end: Int, is_wanted: fn(Standing) -> Bool) -> Bool {
+  i = @runs.find_where(run => is_wanted(run.standing)) else return false
   start_of(@runs, i) < end
 }
 
-// With the list laid out in rows, says whether any of the first few rows ends in a verdict.
-pub fn Verdicts.ends_a_row(self, verdict: Verdict, columns: Int, rows: Int) -> Bool {
+// With the list laid out in rows, says whether any of the first few rows ends in a wanted one.
+pub fn Standings.ends_a_row(
+  self,
+  columns: Int,
+  rows: Int,
+  is_wanted: fn(Standing) -> Bool,
+) -> Bool {
   require columns >= 1
   claim result == any index, found in @list() {
-    found == verdict and index / columns < rows and index % columns == columns - 1
+    is_wanted(found) and index / columns < rows and index % columns == columns - 1
   }
 
   proof unpacks_in_order(self, @runs.size)
   for i, run in @runs {
     invariant every index in 0..start_of(@runs, i) {
-      not (@list()[index] == verdict and index / columns < rows and index % columns == columns - 1)
+      not (is_wanted(@list()[index]) and index / columns < rows and index % columns == columns - 1)
     }
 
     proof run_is_in_list(self, i)
 
     // A run has the end of a row just if it reaches the end of the one that it starts in.
     row = start_of(@runs, i) / columns
-    if run.verdict == verdict and row < rows and row < run.end / columns {
+    if is_wanted(run.standing) and row < rows and row < run.end / columns {
       spec last = row * columns + columns - 1
-      prove start_of(@runs, i) <= last < run.end and @list()[last] == verdict
+      prove start_of(@runs, i) <= last < run.end and is_wanted(@list()[last])
       return true
     }
   }
@@ -157,14 +162,14 @@ pub fn Verdicts.ends_a_row(self, verdict: Verdict, columns: Int, rows: Int) -> B
   false
 }
 
-// Returns the first few indexes that have a verdict.
-pub fn Verdicts.find_first(self, wanted: Verdict, limit: Int) -> List<Size> {
+// Returns the first few indexes that have a wanted standing.
+pub fn Standings.find_first(self, limit: Int, is_wanted: fn(Standing) -> Bool) -> List<Size> {
   require limit >= 1
-  claim result.size == min(limit, @list().count(verdict => verdict == wanted))
-  claim every index in result { index < @size() and @list()[index] == wanted }
+  claim result.size == min(limit, @list().count(standing => is_wanted(standing)))
+  claim every index in result { index < @size() and is_wanted(@list()[index]) }
   claim every rank in 1..result.size { result[rank - 1] < result[rank] }
-  claim every index, verdict in @list() {
-    if verdict == wanted { result.size > 0 and result[0] <= index }
+  claim every index, standing in @list() {
+    if is_wanted(standing) { result.size > 0 and result[0] <= index }
   }
 
   spec all = @list()
@@ -172,15 +177,15 @@ pub fn Verdicts.find_first(self, wanted: Verdict, limit: Int) -> List<Size> {
   proof unpacks_in_order(self, @runs.size)
   for i, run in @runs {
     invariant found.size
-      == min(limit, all[..start_of(@runs, i)].count(verdict => verdict == wanted))
-    invariant every index in found { index < start_of(@runs, i) and all[index] == wanted }
+      == min(limit, all[..start_of(@runs, i)].count(standing => is_wanted(standing)))
+    invariant every index in found { index < start_of(@runs, i) and is_wanted(all[index]) }
     invariant every index in 0..start_of(@runs, i) {
-      if all[index] == wanted { found.size > 0 and found[0] <= index }
+      if is_wanted(all[index]) { found.size > 0 and found[0] <= index }
     }
 
     start = start_of(@runs, i)
     proof run_is_in_list(self, i)
-    if run.verdict == wanted {
+    if is_wanted(run.standing) {
       found.append(List.filled_by(min(run.end - start, limit - found.size), k => Size(start + k)))
     }
   }
@@ -188,14 +193,14 @@ pub fn Verdicts.find_first(self, wanted: Verdict, limit: Int) -> List<Size> {
   found
 }
 
-proof fn run_is_in_list(all: Verdicts, i: Int) {
+proof fn run_is_in_list(all: Standings, i: Int) {
   require 0 <= i < all.runs.size
 
   spec start = start_of(all.runs, i)
   spec run = all.runs[i]
   claim start < run.end <= all.list().size
-  claim all.list()[..run.end] == all.list()[..start] + repeated(run.end - start, run.verdict)
-  claim every index in start..run.end { all.list()[index] == run.verdict }
+  claim all.list()[..run.end] == all.list()[..start] + repeated(run.end - start, run.standing)
+  claim every index in start..run.end { all.list()[index] == run.standing }
 
   unpacks_in_order(all, i)
   starts_with_runs(all.runs, i + 1)

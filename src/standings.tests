@@ -1,0 +1,40 @@
+import ./samples { list_of, standings_of }
+
+test "it holds the standings that were added, with a run for each change" (all: List<Standing>) {
+  packed = standings_of(all)
+  expect list_of(packed) == all and packed.size() == all.size
+
+  var changes = copy all
+  changes.dedup()
+  expect packed.runs.map(run => run.standing) == changes
+}
+
+test "cut anywhere and joined again, it's the same" (all: List<Standing>, a: u8, b: u8) {
+  to = Int(a) % (all.size + 1)
+  from = Int(b) % (to + 1)
+  packed = standings_of(all)
+  expect packed.part(from, to) == standings_of(all[from..to])
+
+  var joined = packed.part(0, from)
+  joined.add_part(packed, from, to)
+  joined.append(packed.part(to, all.size))
+  expect joined == packed
+}
+
+test "it finds a standing only before the end" (all: List<Standing>, wanted: Standing, at: u8) {
+  end = Int(at) % (all.size + 1)
+  expect standings_of(all).has_before(end, found => found == wanted) == all[..end].has(wanted)
+}
+
+test "it finds a standing only at the end of one of the first rows" (
+  all: List<Standing>,
+  wanted: Standing,
+) {
+  packed = standings_of(all)
+  for columns in 1..=4 {
+    ends = List.filled_by(all.size / columns, row => all[(row + 1) * columns - 1])
+    for rows in 0..=ends.size {
+      expect packed.ends_a_row(columns, rows, found => found == wanted) == ends[..rows].has(wanted)
+    }
+  }
+}
