@@ -1,12 +1,24 @@
 // What a sweep is asked to do.
 import ./circuit { Circuit }
+import ./drift { Condition }
 import ./grid { Grid, Point }
 import ./model
 import ./outcome { Outcome }
 import ./standing { Standing }
 import ./targets { Target, Verdict }
 
-pub data Job { circuit: Circuit, grid: Grid, targets: List<Target>, max_passes: Int }
+pub data Job {
+  circuit: Circuit,  // as fitted
+  grid: Grid,
+  targets: List<Target>,
+  max_passes: Int,
+  conditions: List<Condition> = [],
+}
+
+// The same job for a plant that has drifted, and stays there.
+pub fn Job.under(self, condition: Condition) -> Job {
+  Job { circuit: condition.circuit, grid: @grid, targets: @targets, max_passes: @max_passes }
+}
 
 pub fn Job.outcome_at(self, point: Point) -> Outcome {
   @circuit.circulate(point.setting(), @max_passes)
@@ -29,7 +41,16 @@ pub spec fn Job.verdict_in(self, row: Int, column: Int) -> Verdict {
 }
 
 pub spec fn Job.standing_in(self, row: Int, column: Int) -> Standing {
-  Standing(@verdict_in(row, column))
+  as_fitted = @verdict_in(row, column)
+  Standing {
+    as_fitted,
+    may_hold: as_fitted is :on_target and every condition in @conditions {
+      @under(condition).verdict_in(row, column) is :on_target | :unresolved
+    },
+    always_settles: as_fitted is :on_target | :off_target and every condition in @conditions {
+      @under(condition).verdict_in(row, column) is :on_target | :off_target
+    },
+  }
 }
 
 // There's one standing for each setting, and each is in that setting's place.

@@ -1,5 +1,6 @@
 // Plants for the tests to run.
 import ./grid { Grid, Range }
+import ./job { Job }
 import ./lab { Lab, Passing, Survey }
 import ./outcome { Split, Steady }
 import ./plain
@@ -7,7 +8,7 @@ import ./plant { Plant, Setting }
 import ./separator { Separator }
 import ./sieves
 import ./standing { Standing }
-import ./targets { Target, Verdict }
+import ./targets { Target, Verdict, judge }
 import ./standings { Standings }
 
 // A plant that makes ordinary cement at about 100 t/h and 1,000 rpm.
@@ -107,6 +108,12 @@ pub fn standings_of(all: [Standing]) -> Standings {
   var packed = Standings.new()
   for standing in all { packed.add(standing, 1) }
   packed
+}
+
+// A setting's verdicts as fitted and then in each condition, from circulating it alone.
+pub fn verdicts_alone(job: Job, setting: Setting) -> List<Verdict> {
+  circuits = [job.circuit] + job.conditions.map(condition => condition.circuit)
+  circuits.map(circuit => judge(circuit.circulate(setting, job.max_passes), job.targets))
 }
 
 pub fn without_drift(all: [Verdict]) -> Standings {

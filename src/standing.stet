@@ -18,4 +18,18 @@ pub fn Standing.new(as_fitted: Verdict) -> Standing {
   }
 }
 
+// Returns the standing once the setting has had this verdict in one more condition.
+pub fn Standing.after(self, verdict: Verdict) -> Standing {
+  Standing {
+    as_fitted: @as_fitted,
+    may_hold: @may_hold and verdict is :on_target | :unresolved,
+    always_settles: @always_settles and verdict is :on_target | :off_target,
+  }
+}
+
+// No further condition can change it.
+pub fn Standing.is_final(self) -> Bool { not @may_hold and not @always_settles }
+
 pub fn Standing.is_on_target(self) -> Bool { @as_fitted is :on_target }
+pub fn Standing.holds(self) -> Bool { @may_hold and @always_settles }
+pub fn Standing.is_fragile(self) -> Bool { @is_on_target() and not @holds() }

@@ -125,6 +125,46 @@ pub fn Standings.part(self, from: Int, to: Int) -> Standings {
   part
 }
 
+// Takes in one more condition. `tried` has the same settings, with that condition for their plant.
+pub fn Standings.after(self, tried: Standings) -> Standings {
+  require tried.size() == @size()
+  claim result.list().size == @list().size
+  claim every index, standing in result.list() {
+    standing == @list()[index].after(tried.list()[index].as_fitted)
+  }
+
+  var found = Standings.new()
+  while found.size() < @size() {
+    invariant found.list().size <= @list().size
+    invariant every index, standing in found.list() {
+      standing == @list()[index].after(tried.list()[index].as_fitted)
+    }
+
+    at = found.size()
+    (i, j) = (@find_run(at), tried.find_run(at))
+    proof run_is_in_list(self, i)
+    proof run_is_in_list(tried, j)
+    end = min(@runs[i].end, tried.runs[j].end)
+    found.add(@runs[i].standing.after(tried.runs[j].standing.as_fitted), end - at)
+  }
+
+  found
+}
+
+pub fn Standings.are_final(self) -> Bool {
+  claim if result {
+    every standing in @list() { standing.is_final() }
+  }
+
+  for i, run in @runs {
+    invariant every standing in unpacked(@runs[..i]) { standing.is_final() }
+
+    if not run.standing.is_final() { return false }
+  }
+
+  true
+}
+
 pub fn Standings.has_before(self, end: Int, is_wanted: fn(Standing) -> Bool) -> Bool {
   i = @runs.find_where(run => is_wanted(run.standing)) else return false
   start_of(@runs, i) < end

@@ -21,6 +21,13 @@ test "cut anywhere and joined again, it's the same" (all: List<Standing>, a: u8,
   expect joined == packed
 }
 
+test "each setting takes in its own verdict in a condition" (pairs: List<(Standing, Standing)>) {
+  (before, tried) =
+    (standings_of(pairs.map(pair => pair.0)), standings_of(pairs.map(pair => pair.1)))
+  expect before.after(tried) == standings_of(pairs.map(pair => pair.0.after(pair.1.as_fitted)))
+  expect not before.are_final() or before.after(tried) == before
+}
+
 test "it finds a standing only before the end" (all: List<Standing>, wanted: Standing, at: u8) {
   end = Int(at) % (all.size + 1)
   expect standings_of(all).has_before(end, found => found == wanted) == all[..end].has(wanted)

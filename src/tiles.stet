@@ -2,7 +2,8 @@
 //
 // A patch is a small rectangle of the grid, with a setting for each lane. A tile is a rectangle of
 // patches, which one core takes, so that it prepares each of their feed rates and speeds just once.
-// A band is a row of tiles, as wide as the grid.
+// A band is a row of tiles, as wide as the grid. A core tries its tile in every condition of drift
+// before it moves on, so no condition's verdicts are ever held for the whole grid.
 part proofs/tiles
 
 import parallel
@@ -158,13 +159,34 @@ fn try_tile(job: Job, patch: Shape, band: Span, columns: Span) -> Standings {
   proved require band.end <= job.grid.feeds.size() and columns.end <= job.grid.speeds.size()
   claim result.list() == area(job, band.start, band.end, columns)
 
+  var found = try_without_drift(job, patch, band, columns)
+  for n, condition in job.conditions {
+    invariant found.list() == area(up_to(job, n), band.start, band.end, columns)
+
+    proof area_takes_condition(job, n, band, columns)
+    if not found.are_final() {
+      found = found.after(try_without_drift(job.under(condition), patch, band, columns))
+    }
+  }
+
+  found
+}
+
+// Tries the tile in the job's own circuit, and in none of its conditions.
+fn try_without_drift(job: Job, patch: Shape, band: Span, columns: Span) -> Standings {
+  proved require patch.height * patch.width == lane_count
+  proved require band.end <= job.grid.feeds.size() and columns.end <= job.grid.speeds.size()
+
+  spec alone = up_to(job, 0)
+  claim result.list() == area(alone, band.start, band.end, columns)
+
   separators = List.filled_by(columns.pieces(patch.width), n => {
     separators_for(job, columns.piece(n, patch.width), patch.width)
   })
 
   var found = Standings.new(), flows = Lanes.new(job.circuit, job.targets)
   for strip in 0..band.pieces(patch.height) {
-    invariant found.list() == area(job, band.start, band.cut(strip, patch.height), columns)
+    invariant found.list() == area(alone, band.start, band.cut(strip, patch.height), columns)
 
     rows = band.piece(strip, patch.height)
     feed(edit flows, job, rows, patch)
@@ -173,17 +195,17 @@ fn try_tile(job: Job, patch: Shape, band: Span, columns: Span) -> Standings {
     for n, at_speeds in separators {
       // Each patch so far has the verdicts of its own rows and columns.
       invariant every m, tried in patches {
-        is_patch(tried, job, rows, columns.piece(m, patch.width), patch.width)
+        is_patch(tried, alone, rows, columns.piece(m, patch.width), patch.width)
       }
 
       spec batch = flows.batch(at_speeds)
       tried = flows.circulate(at_speeds, job.max_passes)
-      proof lanes_make_patch(tried, batch, job, rows, columns.piece(n, patch.width), patch)
+      proof lanes_make_patch(tried, batch, alone, rows, columns.piece(n, patch.width), patch)
       patches.push(tried)
     }
 
-    proof areas_join(job, band.start, rows.start, rows.end, columns)
-    add_patches(edit found, patches, patch.width, rows, columns, proof_only(job))
+    proof areas_join(alone, band.start, rows.start, rows.end, columns)
+    add_patches(edit found, patches, patch.width, rows, columns, proof_only(alone))
   }
 
   found
@@ -217,6 +239,7 @@ fn add_patches(
   columns: Span,
   job: ProofOnly<Job>,
 ) {
+  proved require job.conditions.is_empty()
   proved require patch_width >= 1 and patches.size == columns.pieces(patch_width)
   proved require every n, patch in patches {
     is_patch(patch, job, rows, columns.piece(n, patch_width), patch_width)

@@ -1,5 +1,6 @@
 import ./circuit { Circuit }
-import ./samples { Variation, cement, grid_of, verdicts_in }
+import ./drift { Drift }
+import ./samples { Variation, cement, grid_of, list_of, verdicts_alone, verdicts_in }
 import ./targets { Verdict, judge }
 
 fn job_of(feeds: Str, speeds: Str) -> Job {
@@ -46,6 +47,45 @@ test "a generated grid gets the verdicts of its settings alone" (
 
   job = Job { circuit: Circuit.new(variation.plant()), grid, targets: cement, max_passes }
   expect verdicts_in(try_grid(job)) == one_by_one(job)
+}
+
+fn standings_one_by_one(job: Job) -> List<Standing> {
+  List.filled_by(job.grid.size, i => {
+    all = verdicts_alone(job, job.grid.point(i).setting())
+    Standing {
+      as_fitted: all[0],
+      may_hold: all[0] is :on_target and not all.has(:off_target) and not all.has(:overloaded),
+      always_settles: not all.has(:overloaded) and not all.has(:unresolved),
+    }
+  })
+}
+
+test "under drift, each setting gets its own standing, even where whole tiles choke" {
+  conditions = Drift { hardness: 8, cut: 5 }.conditions(samples.works())
+  job = Job { ..job_of("60:400:20", "600:1800:60"), conditions, max_passes: 35 }
+  tile = Shape { height: 8, width: 16 }
+  found = list_of(try_in_tiles(job, tile, tile))
+  expect found == standings_one_by_one(job)
+
+  // The grid has all eight standings that there are.
+  expect Set.of(found).size == 8
+}
+
+test "a generated drift gives the standings of the settings alone" (
+  variation: Variation,
+  drift: Drift,
+  max_passes: u8,
+) {
+  plant = variation.plant()
+  job = Job {
+    circuit: Circuit.new(plant),
+    grid: grid_of("40:160:40", "600:1800:400"),
+    targets: cement,
+    max_passes,
+    conditions: drift.conditions(plant),
+  }
+
+  expect list_of(try_grid(job)) == standings_one_by_one(job)
 }
 
 test "a patch lies along the grid's longer or finer side" {

@@ -71,6 +71,23 @@ proof fn whole_area_answers(job: Job) {
   }
 }
 
+// The job with just its first few conditions.
+spec fn up_to(job: Job, count: Int) -> Job {
+  require 0 <= count <= job.conditions.size
+
+  Job { ..job, conditions: job.conditions[..count] }
+}
+
+proof fn area_takes_condition(job: Job, n: Int, rows: Span, columns: Span) {
+  require 0 <= n < job.conditions.size
+
+  spec before = area(up_to(job, n), rows.start, rows.end, columns)
+  spec tried = area(up_to(job.under(job.conditions[n]), 0), rows.start, rows.end, columns)
+  spec next = area(up_to(job, n + 1), rows.start, rows.end, columns)
+  claim before.size == next.size and tried.size == next.size
+  claim every index, standing in next { standing == before[index].after(tried[index].as_fitted) }
+}
+
 spec fn has_feeds(feed_tph: [WideRow; row_count], job: Job, rows: Span, patch_width: Int) -> Bool {
   patch_width >= 1 and rows.end <= job.grid.feeds.size() and every lane in 0..lane_count {
     row = min(rows.start + lane / patch_width, rows.end - 1)
@@ -176,7 +193,7 @@ proof fn patches_are_alike(
   columns: Span,
   verdict: Verdict,
 ) {
-  require patch_width >= 1, patches.size == columns.pieces(patch_width)
+  require job.conditions.is_empty(), patch_width >= 1, patches.size == columns.pieces(patch_width)
   require every n, patch in patches {
     is_patch(patch, job, rows, columns.piece(n, patch_width), patch_width)
   }
