@@ -24,6 +24,13 @@ pub fn Job.outcome_at(self, point: Point) -> Outcome {
   @circuit.circulate(point.setting(), @max_passes)
 }
 
+// Circulated alone, it settles and meets every target, as fitted and in every condition.
+pub spec fn Job.holds_at(self, point: Point) -> Bool {
+  @ending_at(point).verdict(@targets) is :on_target and every condition in @conditions {
+    @under(condition).ending_at(point).verdict(@targets) is :on_target
+  }
+}
+
 pub spec fn Job.ending_at(self, point: Point) -> model.Ending {
   model.trial(@circuit, point.setting()).ending(0, @max_passes)
 }

@@ -46,9 +46,8 @@ fn study(results: Lab, settings: Grid, options: Options) -> Study {
   claim identical(result.swept.job.targets, results.targets)
   claim identical(result.swept.job.circuit.plant.capacity_tph, results.capacity_tph)
 
-  // Whatever the cautions, there's a recommendation just when some setting is on target.
-  claim result.has_recommendation
-    == result.swept.standings.list().any(standing => standing.is_on_target())
+  // Whatever the cautions, there's a recommendation just when some setting holds.
+  claim result.has_recommendation == result.swept.standings.list().any(standing => standing.holds())
 
   // A recommendation that's far from the surveys always has its caution.
   claim if result.swept.best(options.best).first() is some(best)

@@ -29,6 +29,12 @@ pub proof fn verdict_is_as_alone(swept: Sweep, index: Int) {
     == judge(job.outcome_at(job.grid.point(index)), job.targets)
 }
 
+// Nor does it depend on the grid whether a setting holds.
+pub proof fn holds_as_alone(swept: Sweep, index: Int) {
+  require 0 <= index < swept.job.grid.size
+  claim swept.standings.list()[index].holds() == swept.job.holds_at(swept.job.grid.point(index))
+}
+
 // None is settled unless its flows balance its own feed, within the plant's capacity. One that has
 // settled is on target exactly when it meets every target.
 pub proof fn settled_is_sound(swept: Sweep, index: Int) {
@@ -47,8 +53,15 @@ pub proof fn settled_is_sound(swept: Sweep, index: Int) {
   verdict_is_as_alone(swept, index)
 }
 
-// The settled count includes those that are on target.
-pub data Counts { settled: Int = 0, overloaded: Int = 0, unresolved: Int = 0, on_target: Int = 0 }
+// The settled count includes those that are on target, each of which is holding or fragile.
+pub data Counts {
+  settled: Int = 0,
+  overloaded: Int = 0,
+  unresolved: Int = 0,
+  on_target: Int = 0,
+  holding: Int = 0,
+  fragile: Int = 0,
+}
 
 pub fn Sweep.counts(self) -> Counts {
   claim result.settled + result.overloaded + result.unresolved == @job.grid.size
@@ -57,6 +70,8 @@ pub fn Sweep.counts(self) -> Counts {
   claim result.overloaded == @standings.list().count(standing => standing.as_fitted is :overloaded)
   claim result.unresolved == @standings.list().count(standing => standing.as_fitted is :unresolved)
   claim result.on_target == @standings.list().count(standing => standing.as_fitted is :on_target)
+  claim result.holding + result.fragile == result.on_target
+  claim result.holding == @standings.list().count(standing => standing.holds())
 
   var counts = Counts {}
   for i, run in @standings.runs {
@@ -67,6 +82,8 @@ pub fn Sweep.counts(self) -> Counts {
       == unpacked(@standings.runs[..i]).count(standing => standing.as_fitted is :overloaded)
     invariant counts.on_target
       == unpacked(@standings.runs[..i]).count(standing => standing.as_fitted is :on_target)
+    invariant counts.holding + counts.fragile == counts.on_target
+    invariant counts.holding == unpacked(@standings.runs[..i]).count(standing => standing.holds())
 
     proof unpacks_in_order(@standings, i + 1)
     count = run.end - start_of(@standings.runs, i)
@@ -74,6 +91,7 @@ pub fn Sweep.counts(self) -> Counts {
       :on_target => {
         counts.settled += count
         counts.on_target += count
+        if run.standing.holds() { counts.holding += count } else { counts.fragile += count }
       }
       :off_target => counts.settled += count
       :overloaded => counts.overloaded += count
@@ -90,10 +108,10 @@ pub data Pick { index: Size, point: Point, steady: Steady }
 pub fn Sweep.best(self, limit: Int) -> List<Pick> {
   require limit >= 1
 
-  // Each one has settled, and meets every target.
+  // Each one holds. So it has settled, and meets every target.
   claim every pick in result {
     pick.index < @standings.size()
-      and @standings.list()[pick.index].is_on_target()
+      and @standings.list()[pick.index].holds()
       and pick.point == @job.grid.point(pick.index)
       and meets_every_target(pick.steady.splits, @job.targets)
   }
@@ -105,33 +123,54 @@ pub fn Sweep.best(self, limit: Int) -> List<Pick> {
   }
 
   // As many as possible are listed, in order.
-  claim result.size
-    == min(limit, @standings.list().count(standing => standing.as_fitted is :on_target))
+  claim result.size == min(limit, @standings.list().count(standing => standing.holds()))
   claim every rank in 1..result.size { result[rank - 1].index < result[rank].index }
 
-  // None that's on target has more output than the first, or the same output at a lower speed.
+  // None that holds has more output than the first, or the same output at a lower speed.
   claim every index, standing in @standings.list() {
-    if standing.is_on_target() {
+    if standing.holds() {
       result.size > 0 and not is_preferred(@job.grid.point(index), result[0].point)
     }
   }
 
-  indexes = @standings.find_first(limit, standing => standing.is_on_target())
+  indexes = @standings.find_first(limit, standing => standing.holds())
   proof unpacks_in_order(@standings, @standings.runs.size)
   indexes.map(index => @pick(index))
 }
 
-// No output is lost: a setting that would be on target alone is never better than the recommended.
+// No output is lost: a setting that would hold alone is never better than the recommended.
 pub proof fn nothing_better_is_missed(swept: Sweep, index: Int, limit: Int) {
   require 0 <= index < swept.job.grid.size, limit >= 1
 
   spec point = swept.job.grid.point(index)
   spec picks = swept.best(limit)
-  claim if judge(swept.job.outcome_at(point), swept.job.targets) is :on_target {
+  spec job = swept.job
+  claim if is_safe(job, point)
+      and every condition in job.conditions { is_safe(job.under(condition), point) } {
     picks.size > 0 and not is_preferred(point, picks[0].point)
   }
 
-  verdict_is_as_alone(swept, index)
+  holds_as_alone(swept, index)
+}
+
+// No operator is misled: each of the best settings is safe, as fitted and in every condition.
+pub proof fn best_are_safe(swept: Sweep, limit: Int, rank: Int) {
+  require limit >= 1, 0 <= rank < swept.best(limit).size
+
+  spec job = swept.job
+  spec pick = swept.best(limit)[rank]
+  claim is_safe(job, pick.point)
+  claim every condition in job.conditions { is_safe(job.under(condition), pick.point) }
+
+  holds_as_alone(swept, pick.index)
+}
+
+// In one plant, the setting settles within the mill's capacity and its cement meets every target.
+spec fn is_safe(job: Job, point: Point) -> Bool {
+  job.ending_at(point) is :settled(splits)
+    and is_balanced(splits, as_float(point.feed_tph))
+    and load_of(splits, as_float(point.feed_tph)) <= job.circuit.plant.capacity_tph
+    and meets_every_target(splits, job.targets)
 }
 
 fn Sweep.pick(self, index: Size) -> Pick {
