@@ -15,6 +15,8 @@ pub data Job {
   conditions: List<Condition> = [],
 }
 
+pub fn Job.has_drift(self) -> Bool { not @conditions.is_empty() }
+
 // The same job for a plant that has drifted, and stays there.
 pub fn Job.under(self, condition: Condition) -> Job {
   Job { circuit: condition.circuit, grid: @grid, targets: @targets, max_passes: @max_passes }

@@ -92,7 +92,8 @@ fn study(results: Lab, settings: Grid, options: Options) -> Study {
 
 fn Study.write(self) {
   io.write_stdout(@text)
-  verdict_table.write(@swept.job.grid, @swept.standings, piece => io.write_stdout(piece))
+  job = @swept.job
+  verdict_table.write(job.grid, @swept.standings, job.has_drift(), piece => io.write_stdout(piece))
 }
 
 fn complain(exit_code: u8, message: Str) -> u8 {

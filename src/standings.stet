@@ -116,15 +116,6 @@ pub fn Standings.append(edit self, other: Standings) {
   @add_part(other, 0, other.size())
 }
 
-pub fn Standings.part(self, from: Int, to: Int) -> Standings {
-  require 0 <= from <= to <= @size()
-  claim result.list() == @list()[from..to]
-
-  var part = Standings.new()
-  part.add_part(self, from, to)
-  part
-}
-
 // Takes in one more condition. `tried` has the same settings, with that condition for their plant.
 pub fn Standings.after(self, tried: Standings) -> Standings {
   require tried.size() == @size()

@@ -9,6 +9,12 @@ test "it holds the standings that were added, with a run for each change" (all: 
   expect packed.runs.map(run => run.standing) == changes
 }
 
+fn Standings.part(self, from: Int, to: Int) -> Standings {
+  var part = Standings.new()
+  part.add_part(self, from, to)
+  part
+}
+
 test "cut anywhere and joined again, it's the same" (all: List<Standing>, a: u8, b: u8) {
   to = Int(a) % (all.size + 1)
   from = Int(b) % (to + 1)

@@ -1,9 +1,10 @@
 import unicode
-import ./samples { grid_of, without_drift }
+import ./samples { grid_of, standings_of, without_drift }
+import ./targets { Verdict }
 
-fn format(grid: Grid, all: Standings) -> Text {
+fn format(grid: Grid, all: Standings, has_drift: Bool = false) -> Text {
   var whole = ""
-  write(grid, all, piece => whole.add(piece))
+  write(grid, all, has_drift, piece => whole.add(piece))
   whole
 }
 
@@ -63,6 +64,56 @@ test "read back, the table has each setting exactly once, under its own verdict"
         for speed in numbers_in(cells[column + 1]) {
           index = (6 - feed) * 5 + speed - 1
           expect verdicts[index] == verdict
+          seen[index] += 1
+        }
+      }
+    }
+  }
+
+  expect seen.all(times => times == 1)
+}
+
+test "under drift, speeds and feed rates are joined whatever makes them fragile or off target" {
+  (holds, off) = (Standing(:on_target), Standing(:off_target))
+  (misses, chokes) = (holds.after(:off_target), holds.after(:overloaded))
+  all = standings_of(
+    List.filled(7, off.after(:overloaded))
+      + List.filled(8, off)
+      + [misses, holds.after(:unresolved), chokes]
+      + [chokes, chokes, chokes]
+      + [misses, holds, chokes]
+  )
+
+  expect format(grid_of("1:8:1", "1:3:1"), all, has_drift: true).lines() == [
+    "feed t/h  holds  fragile  off target  overloaded  unresolved",
+    "4-8       -      -        1-3         -           -",
+    "2-3       -      1-3      -           -           -",
+    "1         2      1,3      -           -           -",
+  ]
+}
+
+test "read back under drift, each setting is listed once, and no two neighboring lines are alike" (
+  patterns: [[Standing; 3]; 3],
+  choices: [u8; 6],
+) {
+  all = choices.flat_map(choice => copy patterns[Int(choice % 3)][..])
+  lines = format(grid_of("1:6:1", "1:3:1"), standings_of(all), has_drift: true).lines()
+  rows = lines[1..].map(line => line.words().map(cell => "{cell}"))
+  expect every i in 1..rows.size { rows[i][1..] != rows[i - 1][1..] }
+
+  var seen = List.filled(18, 0)
+  for cells in rows {
+    for feed in numbers_in(cells[0]) {
+      for column, verdict in [
+        Verdict.on_target,
+        :on_target,
+        :off_target,
+        :overloaded,
+        :unresolved,
+      ] {
+        for speed in numbers_in(cells[column + 1]) {
+          index = (6 - feed) * 3 + speed - 1
+          expect all[index].as_fitted == verdict and all[index].holds() == (column == 0)
           seen[index] += 1
         }
       }
