@@ -6,6 +6,8 @@ import cli
 import io
 import system
 import ./circuit { Circuit }
+import ./drift { Drift, Percent }
+import ./drift_report
 import ./fit
 import ./fit_report { Checked }
 import ./grid { Grid, Range }
@@ -27,6 +29,8 @@ data Options {
   file: cli.File,  // the lab's sieves, surveys and targets, as JSON
   feed: Range,  // the feed rates to try, in t/h: one number, or FROM:TO:STEP
   speed: Range,  // the separator speeds to try, in rpm: one number, or FROM:TO:STEP
+  hardness_drift: Percent = 0,  // how far the breakage rates may drift either way: 0 to 50%
+  cut_drift: Percent = 0,  // how far the cut size may drift either way: 0 to 50%
   best: Count = 5,  // how many of the best settings to list
   max_passes: Count = default_passes,  // passes round the loop before a setting is unresolved
 }
@@ -35,6 +39,8 @@ Options is cli.Cli {
   file as "LAB.json"
   feed as "--feed RANGE"
   speed as "--speed RANGE"
+  hardness_drift as "--hardness-drift P"
+  cut_drift as "--cut-drift P"
 }
 
 // The text is the whole report but its last table, which is written from the sweep.
@@ -61,6 +67,9 @@ fn study(results: Lab, settings: Grid, options: Options) -> Study {
     grid: settings,
     targets: results.targets,
     max_passes: options.max_passes,
+    conditions: Drift { hardness: options.hardness_drift, cut: options.cut_drift }.conditions(
+      plant
+    ),
   })
 
   picks = swept.best(options.best)
@@ -69,7 +78,9 @@ fn study(results: Lab, settings: Grid, options: Options) -> Study {
     replay: replay(plant, survey, max(options.max_passes, default_passes)),
   })
 
-  var summary = report.headline(plant, picks) + report.tally(swept.counts(), settings.size)
+  counts = swept.counts()
+  var summary = report.headline(plant, picks, counts) + report.tally(counts, settings.size)
+  if swept.job.has_drift() { summary += drift_report.summary(swept, counts) }
   if picks.first() is some(best) { summary += report.cautions(swept, best, results.surveys) }
   summary += fit_report.cautions(plant, checks)
 

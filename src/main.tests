@@ -329,3 +329,59 @@ test "a mistyped separator power gets a caution, with or without a recommendatio
     expect choked.exit_code == 1 and cautions_of(choked) == cautions_of(ran)
   })
 }
+
+const zero_drift_report: Str = embed "../test/reports/zero_drift.txt"
+
+test "with both drifts at 0, the report is as it is without them" with scenarios {
+  with_tool(() => {
+    for drift in ["", " --hardness-drift 0 --cut-drift 0"] {
+      expect run_command("works.json --feed 80:110:5 --speed 800:1400:50 --best 3{drift}")
+        == CommandResult { exit_code: 0, stdout: zero_drift_report }
+    }
+  })
+}
+
+test "a drift has to be from 0 to 50, with at most three decimals" with scenarios {
+  option = each("--hardness-drift", "--cut-drift")
+  with_tool(() => {
+    for bad in ["50.001", "-0.001", "1.0001", "5%", "1:2:1", "nan", "99999999999999999999"] {
+      ran = run_command("works.json --feed 95 --speed 1050 {option} {bad}")
+      expect ran.exit_code == 2 and ran.stdout == "" and ran.stderr.contains(option)
+    }
+
+    expect run_command("works.json --feed 95 --speed 1050 {option} 0.001").exit_code == 0
+    expect run_command("works.json --feed 95 --speed 1050 {option} 50").exit_code == 1
+  })
+}
+
+test "the best without drift is named only if it's fragile" with scenarios {
+  with_tool(() => {
+    options = "works.json --feed 90 --hardness-drift 5 --cut-drift 3"
+    expect run_command("{options} --speed 1050:1150:50").stdout.lines()[..5] == [
+      "Recommended: 90 t/h at 1100 rpm, using 42.84 kWh/t.",
+      "Tried 3 settings: 3 settled (3 on target), 0 overloaded, 0 unresolved.",
+      "Of those on target, 2 held under drift and 1 didn't.",
+      "Without drift, the best would be 90 t/h at 1050 rpm.",
+      "",
+    ]
+
+    ran = run_command("{options} --speed 1100:1400:100")
+    expect ran.stdout.contains("Of those on target, 3 held under drift and 1 didn't.\n")
+    expect ran.exit_code == 0 and not ran.stdout.contains("Without drift")
+  })
+}
+
+test "if nothing holds, the headline says whether anything was on target" with scenarios {
+  with_tool(() => {
+    fragile = run_command("works.json --feed 95:100:5 --speed 1050 --hardness-drift 5")
+    expect fragile.stdout.lines()[0]
+      == "Nothing is recommended: no setting that's on target holds under drift."
+    missed = run_command("works.json --feed 100:105:5 --speed 1050 --hardness-drift 5")
+    expect missed.stdout.lines()[0]
+      == "Nothing is recommended: no setting settled and met every target."
+    for ran in [fragile, missed] {
+      expect ran.exit_code == 1 and not ran.stdout.contains("Best settings")
+      expect not ran.stdout.contains("Percent passing") and not ran.stdout.contains("Drift at")
+    }
+  })
+}

@@ -9,9 +9,13 @@ import ./surveyed_speeds { is_over_ten_percent_outside }
 import ./sweep { Counts, Pick, Sweep }
 import ./targets { Target }
 
-pub fn headline(plant: Plant, picks: [Pick]) -> Text {
-  best =
-    picks.first() else return "Nothing is recommended: no setting settled and met every target.\n"
+pub fn headline(plant: Plant, picks: [Pick], counts: Counts) -> Text {
+  if counts.on_target == 0 {
+    return "Nothing is recommended: no setting settled and met every target.\n"
+  }
+
+  best = picks.first()
+    else return "Nothing is recommended: no setting that's on target holds under drift.\n"
   energy = plant.kwh_per_ton(best.point.setting())
   "Recommended: {describe(best.point)}, using {energy.to_fixed(2)} kWh/t.\n"
 }
@@ -115,7 +119,7 @@ fn status(target: Target, steady: Steady) -> Text {
   if miss < 0.01 { "{limits}: MISSED by under 0.01" } else { "{limits}: MISSED" }
 }
 
-fn describe(point: Point) -> Text {
+pub fn describe(point: Point) -> Text {
   "{as_text(point.feed_tph)} t/h at {as_text(point.speed_rpm)} rpm"
 }
 

@@ -79,6 +79,15 @@ pub fn Standings.find_run(self, index: Int) -> Int {
   @runs.partition_point(run => run.end <= index)
 }
 
+pub fn Standings.at(self, index: Int) -> Standing {
+  require 0 <= index < @size()
+  claim result == @list()[index]
+
+  i = @find_run(index)
+  proof run_is_in_list(self, i)
+  @runs[i].standing
+}
+
 pub fn Standings.add(edit self, standing: Standing, count: Int) {
   require count >= 1
   claim @list() == old @list() + repeated(count, standing)

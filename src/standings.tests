@@ -3,6 +3,7 @@ import ./samples { list_of, standings_of }
 test "it holds the standings that were added, with a run for each change" (all: List<Standing>) {
   packed = standings_of(all)
   expect list_of(packed) == all and packed.size() == all.size
+  expect every index, standing in all { packed.at(index) == standing }
 
   var changes = copy all
   changes.dedup()

@@ -138,6 +138,12 @@ pub fn Sweep.best(self, limit: Int) -> List<Pick> {
   indexes.map(index => @pick(index))
 }
 
+// Returns the setting that would be recommended without drift, if it's fragile.
+pub fn Sweep.fragile_best(self) -> Point? {
+  [index] = @standings.find_first(1, standing => standing.is_on_target()) else return none
+  if @standings.at(index).is_fragile() { @job.grid.point(index) } else { none }
+}
+
 // No output is lost: a setting that would hold alone is never better than the recommended.
 pub proof fn nothing_better_is_missed(swept: Sweep, index: Int, limit: Int) {
   require 0 <= index < swept.job.grid.size, limit >= 1
