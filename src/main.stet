@@ -10,9 +10,10 @@ import ./drift { Drift, Percent }
 import ./drift_report
 import ./fit
 import ./fit_report { Checked }
-import ./grid { Grid, Range }
+import ./grid { Grid, Point, Range }
 import ./job { Job }
 import ./lab { Lab }
+import ./outcome { Steady }
 import ./replay { replay }
 import ./report
 import ./surveyed_speeds { is_over_ten_percent_outside }
@@ -87,10 +88,10 @@ fn study(results: Lab, settings: Grid, options: Options) -> Study {
   var sections: List<Text> = [summary]
   if picks.first() is some(best) {
     sections.push(report.best_settings(plant, picks))
-    sections.push(report.distributions(results, plant, best.point, best.steady))
+    sections.push(details(results, swept.job, best.point, best.steady))
   } else if settings.size == 1 and swept.job.outcome_at(settings.point(0)) is :settled(steady) {
     // Someone who asks about one setting wants to see why it misses.
-    sections.push(report.distributions(results, plant, settings.point(0), steady))
+    sections.push(details(results, swept.job, settings.point(0), steady))
   }
 
   sections.push(fit_report.rates(plant))
@@ -99,6 +100,12 @@ fn study(results: Lab, settings: Grid, options: Options) -> Study {
   sections.push("Separator speeds in rpm, by how they end. The overloaded ones choke the mill.\n")
 
   Study { text: sections.join("\n"), swept, has_recommendation: not picks.is_empty() }
+}
+
+// Shows one setting's size distributions, and then how it fares under any drift.
+fn details(results: Lab, job: Job, point: Point, steady: Steady) -> Text {
+  as_fitted = report.distributions(results, job.circuit.plant, point, steady)
+  if job.has_drift() { as_fitted + "\n" + drift_report.conditions(job, point) } else { as_fitted }
 }
 
 fn Study.write(self) {

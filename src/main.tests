@@ -385,3 +385,51 @@ test "if nothing holds, the headline says whether anything was on target" with s
     }
   })
 }
+
+const both_drifts_report: Str = embed "../test/reports/both_drifts.txt"
+
+test "with both drifts, it recommends a setting that holds in all four conditions" with scenarios {
+  with_tool(() => {
+    drift = "--hardness-drift 5 --cut-drift 3"
+    expect run_command("works.json --feed 80:110:5 --speed 800:1400:50 {drift} --best 3")
+      == CommandResult { exit_code: 0, stdout: both_drifts_report }
+  })
+}
+
+const shared_sieve_report: Str = embed "../test/reports/shared_sieve.txt"
+
+test "the table of drift has each sieve with a target once, from coarse to fine" with scenarios {
+  lab_file = works.cut_text(`"targets"`).0 + """
+    "targets": [
+      \{ "sieve_um": 45, "max_passing": 93 },
+      \{ "sieve_um": 500, "min_passing": 100 },
+      \{ "sieve_um": 45, "min_passing": 90 }
+    ]}
+    """
+
+  with_tool(() => {
+    expect run_on(lab_file, "--feed 90:102:2 --speed 950:1150:50 --hardness-drift 6.5 --best 2")
+      == CommandResult { exit_code: 0, stdout: shared_sieve_report }
+  })
+}
+
+const fragile_setting_report: Str = embed "../test/reports/fragile_setting.txt"
+const narrow_drift_miss_report: Str = embed "../test/reports/narrow_drift_miss.txt"
+
+test "a single setting that doesn't hold is shown in each condition" with scenarios {
+  with_tool(() => {
+    expect run_command("works.json --feed 99 --speed 1150 --cut-drift 4")
+      == CommandResult { exit_code: 1, stdout: fragile_setting_report }
+    expect run_command("works.json --feed 98.5 --speed 1104.5 --cut-drift 4")
+      == CommandResult { exit_code: 1, stdout: narrow_drift_miss_report }
+  })
+}
+
+test "a single setting that chokes as fitted isn't shown, though it settles if soft"
+    with scenarios {
+  with_tool(() => {
+    ran = run_command("works.json --feed 100 --speed 1150 --hardness-drift 10")
+    expect ran.exit_code == 1 and ran.stdout.contains("1 overloaded")
+    expect not ran.stdout.contains("Drift at")
+  })
+}

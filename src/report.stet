@@ -112,11 +112,13 @@ fn status(target: Target, steady: Steady) -> Text {
   }
 
   if target.is_met_by(steady) { return "{limits}: met" }
+  if is_nearly_met(target, steady) { "{limits}: MISSED by under 0.01" } else { "{limits}: MISSED" }
+}
 
-  // With two places, a smaller miss could print as the limit itself.
+// It's met, or missed by so little that with two places the product could print as the limit.
+pub fn is_nearly_met(target: Target, steady: Steady) -> Bool {
   passing = steady.passing(:product, target.sieve)
-  miss = max(target.min_passing - passing, passing - target.max_passing)
-  if miss < 0.01 { "{limits}: MISSED by under 0.01" } else { "{limits}: MISSED" }
+  max(target.min_passing - passing, passing - target.max_passing) < 0.01
 }
 
 pub fn describe(point: Point) -> Text {
@@ -124,7 +126,7 @@ pub fn describe(point: Point) -> Text {
 }
 
 // A stream that's empty has no size distribution.
-fn two_places(number: F64) -> Text {
+pub fn two_places(number: F64) -> Text {
   if number.is_nan() { "-" } else { number.to_fixed(2) }
 }
 
