@@ -433,3 +433,55 @@ test "a single setting that chokes as fitted isn't shown, though it settles if s
     expect not ran.stdout.contains("Drift at")
   })
 }
+
+const unresolved_drift_report: Str = embed "../test/reports/unresolved_drift.txt"
+
+test "a higher feed rate that's only unresolved under drift gets the caution" with scenarios {
+  with_tool(() => {
+    options = "--hardness-drift 5 --best 1 --max-passes 24"
+    expect run_command("works.json --feed 75:85:5 --speed 900:950:50 {options}")
+      == CommandResult { exit_code: 0, stdout: unresolved_drift_report }
+  })
+}
+
+const slow_range_drift_report: Str = embed "../test/reports/slow_range_drift.txt"
+
+test "a higher feed rate that always settles suggests a faster separator" with scenarios {
+  with_tool(() => {
+    options = "--hardness-drift 4 --cut-drift 0 --best 1"
+    expect run_command("works.json --feed 83:95:2 --speed 900:1000:50 {options}")
+      == CommandResult { exit_code: 0, stdout: slow_range_drift_report }
+  })
+}
+
+fn cautions_with(options: Str) -> List<Text> {
+  ran = run_command("works.json {options}")
+  expect ran.exit_code == 0
+  cautions_of(ran)
+}
+
+test "under drift, a faster separator needs a setting that settles in every condition"
+    with scenarios {
+  faster = "a faster separator than any tried may give more output."
+  with_tool(() => {
+    // In each pair, the first higher feed rate is fragile, and the second is off target.
+    expect cautions_with("--feed 90:95:5 --speed 1050:1100:50 --hardness-drift 5").has(faster)
+    expect cautions_with("--feed 90:102:12 --speed 1000:1050:50 --hardness-drift 1").has(faster)
+
+    // These choke in one condition.
+    expect not cautions_with("--feed 90:99:9 --speed 1100:1150:50 --cut-drift 4").has(faster)
+    expect not cautions_with("--feed 80:104:24 --speed 900:1000:100 --hardness-drift 5").has(faster)
+  })
+}
+
+test "more passes aren't suggested for a setting that's off target in another condition"
+    with scenarios {
+  options = "--feed 80:88:8 --speed 950 --hardness-drift 5 --max-passes 26"
+  with_tool(() => {
+    expect cautions_with(options)
+      == ["a higher feed rate is unresolved, and may work with more --max-passes."]
+
+    // Now 88 t/h is off target if it's hard and coarse, and unresolved if it's hard and fine.
+    expect cautions_with("{options} --cut-drift 3").is_empty()
+  })
+}

@@ -1,8 +1,9 @@
 import ./circuit { Circuit }
+import ./drift { Drift }
 import ./job { Job }
 import ./plant { Setting }
-import ./samples { cement, grid_of, lab_of, steady_passing }
-import ./targets { Verdict, judge }
+import ./samples { cement, grid_of, lab_of, steady_passing, verdicts_alone }
+import ./targets { Verdict }
 
 type Hundredths = Int where 10 <= it <= 9_990
 
@@ -48,13 +49,22 @@ data Search {
   max_passes: Int where 10 <= it <= 60,
 }
 
-fn verdict_alone(job: Job, feed: Int, speed: Int) -> Verdict {
-  setting = Setting { feed_tph: F64(feed), speed_rpm: F64(speed) }
-  judge(job.circuit.circulate(setting, job.max_passes), job.targets)
+fn verdicts_at(job: Job, feed: Int, speed: Int) -> List<Verdict> {
+  verdicts_alone(job, Setting { feed_tph: F64(feed), speed_rpm: F64(speed) })
+}
+
+// The first verdict is as fitted.
+fn needs_passes(verdicts: [Verdict]) -> Bool {
+  verdicts[0] is :unresolved
+    or (verdicts.has(:unresolved) and verdicts.all(verdict => verdict is :on_target | :unresolved))
+}
+
+fn all_settled(verdicts: [Verdict]) -> Bool {
+  not verdicts.has(:overloaded) and not verdicts.has(:unresolved)
 }
 
 // Compares the cautions with those that follow from each setting's own verdict, and counts them.
-fn Search.check_cautions(self) -> Int {
+fn Search.check_cautions(self, drift: Drift = Drift {}) -> Int {
   feeds = List.filled_by(@feeds, i => @first_feed + 10 * i)
   speeds = List.filled_by(@speeds, i => @first_speed + 100 * i)
   (highest, fastest) = (feeds[@feeds - 1], speeds[@speeds - 1])
@@ -63,6 +73,7 @@ fn Search.check_cautions(self) -> Int {
     grid: grid_of("{feeds[0]}:{highest}:10", "{speeds[0]}:{fastest + @past_last_speed}:100"),
     targets: cement,
     max_passes: @max_passes,
+    conditions: drift.conditions(samples.works()),
   })
 
   [best] = swept.best(1) else return 0
@@ -74,11 +85,11 @@ fn Search.check_cautions(self) -> Int {
     expected.push("that's the highest feed rate tried, so a higher one may work too.")
   }
 
-  if above.any(tph => speeds.any(rpm => verdict_alone(swept.job, tph, rpm) is :unresolved)) {
+  if above.any(tph => speeds.any(rpm => needs_passes(verdicts_at(swept.job, tph, rpm)))) {
     expected.push("a higher feed rate is unresolved, and may work with more --max-passes.")
   }
 
-  if @speeds > 1 and above.any(tph => verdict_alone(swept.job, tph, fastest) is :off_target) {
+  if @speeds > 1 and above.any(tph => all_settled(verdicts_at(swept.job, tph, fastest))) {
     expected.push("a faster separator than any tried may give more output.")
   }
 
@@ -97,6 +108,10 @@ fn Search.check_cautions(self) -> Int {
 
 test "a recommendation has just the cautions that its grid calls for, in order" (search: Search) {
   _ = search.check_cautions()
+}
+
+test "under drift too, it has just the cautions that its grid calls for" (search: Search) {
+  _ = search.check_cautions(each(Drift { hardness: 4 }, Drift { hardness: 2, cut: 6 }))
 }
 
 test "the cautions on the range of speeds need several speeds" {

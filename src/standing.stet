@@ -33,3 +33,8 @@ pub fn Standing.is_final(self) -> Bool { not @may_hold and not @always_settles }
 pub fn Standing.is_on_target(self) -> Bool { @as_fitted is :on_target }
 pub fn Standing.holds(self) -> Bool { @may_hold and @always_settles }
 pub fn Standing.is_fragile(self) -> Bool { @is_on_target() and not @holds() }
+
+// With more passes, it might turn out to hold.
+pub fn Standing.is_undecided(self) -> Bool {
+  @as_fitted is :unresolved or (@may_hold and not @always_settles)
+}
