@@ -11,6 +11,11 @@ pub data Condition { name: Text, circuit: Circuit }
 
 // Returns the conditions in the report's order. Without drift, there are none.
 pub fn Drift.conditions(self, fitted: Plant) -> List<Condition> {
+  claim result.size == 2 * (Int(@hardness > 0) + Int(@cut > 0))
+
+  // Only the rates and the cut size differ from the fit.
+  claim every condition in result { is_same_but_for_drift(condition.circuit.plant, fitted) }
+
   if @hardness == 0 and @cut == 0 { return [] }
 
   var conditions = List<Condition>()
@@ -23,6 +28,17 @@ pub fn Drift.conditions(self, fitted: Plant) -> List<Condition> {
   }
 
   conditions
+}
+
+pub spec fn is_same_but_for_drift(plant: Plant, fitted: Plant) -> Bool {
+  identical(plant.sieves, fitted.sieves)
+    and identical(plant.clinker, fitted.clinker)
+    and identical(plant.mill_kw, fitted.mill_kw)
+    and identical(plant.capacity_tph, fitted.capacity_tph)
+    and identical(
+      Separator { ..plant.separator, cut_um: fitted.separator.cut_um },
+      fitted.separator,
+    )
 }
 
 // How much harder the clinker is than as fitted, or how much coarser the cut.

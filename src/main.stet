@@ -44,6 +44,8 @@ Options is cli.Cli {
   cut_drift as "--cut-drift P"
 }
 
+fn Options.drift(self) -> Drift { Drift { hardness: @hardness_drift, cut: @cut_drift } }
+
 // The text is the whole report but its last table, which is written from the sweep.
 data Study { text: Text, swept: Sweep, has_recommendation: Bool }
 
@@ -52,6 +54,11 @@ fn study(results: Lab, settings: Grid, options: Options) -> Study {
   claim result.swept.job.grid == settings and result.swept.job.max_passes == options.max_passes
   claim identical(result.swept.job.targets, results.targets)
   claim identical(result.swept.job.circuit.plant.capacity_tph, results.capacity_tph)
+
+  // Drift never changes the fit, and the conditions are that fit's.
+  spec fitted = result.swept.job.circuit.plant
+  claim identical(fitted, fit.fit_plant(results))
+  claim identical(result.swept.job.conditions, options.drift().conditions(fitted))
 
   // Whatever the cautions, there's a recommendation just when some setting holds.
   claim result.has_recommendation == result.swept.standings.list().any(standing => standing.holds())
@@ -68,9 +75,7 @@ fn study(results: Lab, settings: Grid, options: Options) -> Study {
     grid: settings,
     targets: results.targets,
     max_passes: options.max_passes,
-    conditions: Drift { hardness: options.hardness_drift, cut: options.cut_drift }.conditions(
-      plant
-    ),
+    conditions: options.drift().conditions(plant),
   })
 
   picks = swept.best(options.best)

@@ -2,8 +2,9 @@
 //
 // Only the standings are kept. The few settings whose flows are wanted are circulated again, which
 // gives the same flows to the last bit.
-import ./grid { Point, as_float, is_preferred }
+import ./grid { Point, as_float, earlier_is_preferred, is_preferred }
 import ./job { Job }
+import ./model
 import ./outcome { Steady, is_balanced, load_of }
 import ./targets { judge, meets_every_target }
 import ./tiles
@@ -135,6 +136,16 @@ pub fn Sweep.best(self, limit: Int) -> List<Pick> {
 
   indexes = @standings.find_first(limit, standing => standing.holds())
   proof unpacks_in_order(@standings, @standings.runs.size)
+  prove every index, standing in @standings.list() {
+    if standing.holds() {
+      not is_preferred(@job.grid.point(index), @job.grid.point(indexes[0]))
+    }
+  } by {
+    if standing.holds() and indexes[0] < index {
+      earlier_is_preferred(@job.grid, indexes[0], index)
+    }
+  }
+
   indexes.map(index => @pick(index))
 }
 
@@ -169,6 +180,25 @@ pub proof fn best_are_safe(swept: Sweep, limit: Int, rank: Int) {
   claim every condition in job.conditions { is_safe(job.under(condition), pick.point) }
 
   holds_as_alone(swept, pick.index)
+  prove every condition in job.conditions { is_safe(job.under(condition), pick.point) } by {
+    on_target_is_safe(job.under(condition), pick.point)
+  }
+}
+
+proof fn on_target_is_safe(job: Job, point: Point) {
+  claim is_safe(job, point) == (job.ending_at(point).verdict(job.targets) is :on_target)
+
+  settles_soundly(model.trial(job.circuit, point.setting()), 0, job.max_passes)
+}
+
+proof fn settles_soundly(trial: model.Trial, pass: Int, max_passes: Int) {
+  claim if trial.ending(pass, max_passes) is :settled(splits) {
+    is_balanced(splits, trial.feed_tph) and load_of(splits, trial.feed_tph) <= trial.capacity_tph
+  }
+
+  decreases max_passes - pass
+
+  if pass < max_passes { settles_soundly(trial, pass + 1, max_passes) }
 }
 
 // In one plant, the setting settles within the mill's capacity and its cement meets every target.

@@ -86,6 +86,43 @@ proof fn area_takes_condition(job: Job, n: Int, rows: Span, columns: Span) {
   spec next = area(up_to(job, n + 1), rows.start, rows.end, columns)
   claim before.size == next.size and tried.size == next.size
   claim every index, standing in next { standing == before[index].after(tried[index].as_fitted) }
+
+  area_size(up_to(job, n), rows.start, rows.end, columns)
+  area_size(up_to(job.under(job.conditions[n]), 0), rows.start, rows.end, columns)
+  area_size(up_to(job, n + 1), rows.start, rows.end, columns)
+  prove every index in 0..next.size {
+    next[index] == before[index].after(tried[index].as_fitted)
+  } by {
+    item_of_area(up_to(job, n), rows, columns, index)
+    item_of_area(up_to(job.under(job.conditions[n]), 0), rows, columns, index)
+    item_of_area(up_to(job, n + 1), rows, columns, index)
+    takes_condition(
+      job,
+      n,
+      rows.start + index / columns.size(),
+      columns.start + index % columns.size(),
+    )
+  }
+}
+
+proof fn item_of_area(job: Job, rows: Span, columns: Span, index: Int) {
+  spec all = area(job, rows.start, rows.end, columns)
+  spec width = columns.size()
+
+  require 0 <= index < all.size
+
+  claim all[index] == job.standing_in(rows.start + index / width, columns.start + index % width)
+
+  area_size(job, rows.start, rows.end, columns)
+  line_of_area(job, rows.start, rows.end, columns, index / width)
+}
+
+proof fn takes_condition(job: Job, n: Int, row: Int, column: Int) {
+  require 0 <= n < job.conditions.size
+
+  spec tried = up_to(job.under(job.conditions[n]), 0).standing_in(row, column)
+  claim up_to(job, n + 1).standing_in(row, column)
+    == up_to(job, n).standing_in(row, column).after(tried.as_fitted)
 }
 
 spec fn has_feeds(feed_tph: [WideRow; row_count], job: Job, rows: Span, patch_width: Int) -> Bool {
