@@ -135,11 +135,6 @@ pub fn Standings.after(self, tried: Standings) -> Standings {
 
   var found = Standings.new()
   while found.size() < @size() {
-    invariant found.list().size <= @list().size
-    invariant every index, standing in found.list() {
-      standing == @list()[index].after(tried.list()[index].as_fitted)
-    }
-
     at = found.size()
     (i, j) = (@find_run(at), tried.find_run(at))
     proof run_is_in_list(self, i)
@@ -156,9 +151,7 @@ pub fn Standings.are_final(self) -> Bool {
     every standing in @list() { standing.is_final() }
   }
 
-  for i, run in @runs {
-    invariant every standing in unpacked(@runs[..i]) { standing.is_final() }
-
+  for run in @runs {
     if not run.standing.is_final() { return false }
   }
 
@@ -219,6 +212,8 @@ pub fn Standings.find_first(self, limit: Int, is_wanted: fn(Standing) -> Bool) -
     invariant found.size
       == min(limit, all[..start_of(@runs, i)].count(standing => is_wanted(standing)))
     invariant every index in found { index < start_of(@runs, i) and is_wanted(all[index]) }
+
+    // No wanted index comes before the first that was found.
     invariant every index in 0..start_of(@runs, i) {
       if is_wanted(all[index]) { found.size > 0 and found[0] <= index }
     }

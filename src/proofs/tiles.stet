@@ -88,20 +88,12 @@ proof fn area_takes_condition(job: Job, n: Int, rows: Span, columns: Span) {
   claim every index, standing in next { standing == before[index].after(tried[index].as_fitted) }
 
   area_size(up_to(job, n), rows.start, rows.end, columns)
-  area_size(up_to(job.under(job.conditions[n]), 0), rows.start, rows.end, columns)
-  area_size(up_to(job, n + 1), rows.start, rows.end, columns)
   prove every index in 0..next.size {
     next[index] == before[index].after(tried[index].as_fitted)
   } by {
     item_of_area(up_to(job, n), rows, columns, index)
     item_of_area(up_to(job.under(job.conditions[n]), 0), rows, columns, index)
     item_of_area(up_to(job, n + 1), rows, columns, index)
-    takes_condition(
-      job,
-      n,
-      rows.start + index / columns.size(),
-      columns.start + index % columns.size(),
-    )
   }
 }
 
@@ -115,14 +107,6 @@ proof fn item_of_area(job: Job, rows: Span, columns: Span, index: Int) {
 
   area_size(job, rows.start, rows.end, columns)
   line_of_area(job, rows.start, rows.end, columns, index / width)
-}
-
-proof fn takes_condition(job: Job, n: Int, row: Int, column: Int) {
-  require 0 <= n < job.conditions.size
-
-  spec tried = up_to(job.under(job.conditions[n]), 0).standing_in(row, column)
-  claim up_to(job, n + 1).standing_in(row, column)
-    == up_to(job, n).standing_in(row, column).after(tried.as_fitted)
 }
 
 spec fn has_feeds(feed_tph: [WideRow; row_count], job: Job, rows: Span, patch_width: Int) -> Bool {
