@@ -33,6 +33,21 @@ mv out first
 expect_exit 0 "$works" --feed 60:160:0.01 --speed 600:1600:1
 cmp first out
 
+# The same grid under both drifts has the same tally, and the old winner is fragile.
+drift='--hardness-drift 5 --cut-drift 3'
+expect_exit 0 "$works" --feed 60:160:0.01 --speed 600:1600:1 $drift
+expect_text out "$(sed -n 2p first)"
+expect_text out 'Recommended: 94.77 t/h at 1164 rpm'
+expect_text out "Of those on target, 1,584,790 held under drift and 801,184 didn't."
+expect_text out 'Without drift, the best would be 99.8 t/h at 1131 rpm.'
+
+# The table of drift comes from the plain code. It agrees with the lanes that the new winner holds,
+# and that its slower neighbor doesn't. No speed holds at the next feed rate up.
+[ "$(grep -c '% .* on target$' out)" = 5 ] || { echo "the winner doesn't hold alone"; exit 1; }
+expect_exit 1 "$works" --feed 94.77 --speed 1163 $drift
+expect_text out 'off target by under 0.01'
+expect_exit 1 "$works" --feed 94.78 --speed 600:1600:1 $drift
+
 # A hundred million settings. The checksum is of the report from before the lanes were tuned, whose
 # table shows where each of 10,001 feed rates stops meeting its targets, and where it chokes.
 expect_exit 0 "$works" --feed 60:160:0.01 --speed 600:1600:0.1
