@@ -29,6 +29,7 @@ None.
 - A survey that doesn't settle when it's replayed fits poorly. Its separator's power is still compared.
 - A setting whose flows stop changing without balancing is unresolved. Rounding can cause that where the rejects are hundreds of times the feed, and more passes don't help then.
 - A range stops at its last step that isn't past its end, and its numbers have at most three decimals.
+- A drift is read as a range's numbers are, so zeros past its third decimal are accepted.
 - A setting that's unresolved in a condition doesn't hold, so more `--max-passes` can turn a fragile setting into one that holds.
 - Under drift, a higher feed rate suggests a faster separator whether it's fragile or off target, so long as it settled as fitted and in every condition.
 - One that's unresolved as fitted gets the caution on unresolved feed rates, however it fares in the conditions.
