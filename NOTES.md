@@ -1,12 +1,12 @@
 # Notes
 
 ## Open questions
-None.
+- The ticket on several ranges doesn't say what happens where they share a value, as `80:125:5` and `90:100:1` do. By rule 3, it's tried, counted and listed once. So there can be fewer settings than the ranges' sizes add up to.
 
 ## Rules that must always hold
 1. Grains only ever move to the same or a smaller size class.
 2. Mass is conserved: a trip through the mill makes or loses none but by rounding, and the cement that leaves a settled circuit is within 0.01% of the clinker that's fed to it.
-3. Each setting is counted exactly once, as settled, overloaded or unresolved.
+3. Each setting is counted exactly once, as settled, overloaded or unresolved, however many ranges have its feed rate or its speed.
 4. Only a setting that holds is recommended: it settles within capacity and meets every sieve target, as fitted and in every condition of drift. No limit is loosened, except that a `min_passing` of 100 is taken as 99.95.
 5. No setting that holds has a higher output than the one that's recommended, or the same output at a lower speed.
 6. A setting that loads the mill beyond its capacity is never called settled.
@@ -15,6 +15,8 @@ None.
 9. A caution never changes a verdict, the recommendation or the exit code.
 10. Drift never changes the fit or a verdict as fitted.
 11. Each setting that's on target is counted exactly once, as holding or fragile.
+12. Every feed rate of every range is tried with every speed of every range, and nothing else is tried.
+13. The order in which the ranges are given never changes the report. It depends only on which values they have, so one range gives the same report whole as in pieces.
 
 ## Other rules
 - Among settings with the same output, the slowest separator is best, since it takes the least energy.
@@ -25,10 +27,12 @@ None.
 - The flow of rejects isn't measured. It's worked out from the sieve results of the discharge, the rejects and the product.
 - A survey is refused unless its product is finer than its clinker and its rejects, and its discharge is between its rejects and its product. So is a file with an unknown field, no survey or no target.
 - The 10% outside the surveyed speeds is worked out exactly, in decimals. A speed between two surveys is never outside them, however far apart they are.
-- The fastest speed tried is the range's last step. A higher feed rate that's unresolved there doesn't suggest a faster separator.
+- The fastest speed tried is the highest step of any range, which may be short of that range's end. A higher feed rate that's unresolved there doesn't suggest a faster separator.
 - A survey that doesn't settle when it's replayed fits poorly. Its separator's power is still compared.
 - A setting whose flows stop changing without balancing is unresolved. Rounding can cause that where the rejects are hundreds of times the feed, and more passes don't help then.
 - A range stops at its last step that isn't past its end, and its numbers have at most three decimals.
+- For the cautions, "several" feed rates or speeds means different ones, so `--speed 1050 --speed 1050` is one speed.
+- There are too many settings to count if there are more than 2^56 different ones.
 - A drift is read as a range's numbers are, so zeros past its third decimal are accepted.
 - A setting that's unresolved in a condition doesn't hold, so more `--max-passes` can turn a fragile setting into one that holds.
 - Under drift, a higher feed rate suggests a faster separator whether it's fragile or off target, so long as it settled as fitted and in every condition.
