@@ -91,6 +91,11 @@ pub fn setting_of(choice: (u8, u8)) -> Setting {
   Setting { feed_tph: 10.0 + 1.6 * F64(choice.0), speed_rpm: 300.0 + 8.0 * F64(choice.1) }
 }
 
+// Reads ranges that have spaces between them.
+pub fn ranges_of(text: Str) -> List<Range> {
+  text.words().map(word => Range.read(word) else panic("that's a range"))
+}
+
 pub fn grid_of(feeds: Str, speeds: Str) -> Grid {
   (some(feed_range), some(speed_range)) =
     (Range.read(feeds), Range.read(speeds)) else panic("those are ranges")
