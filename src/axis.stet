@@ -8,8 +8,11 @@ import ./pattern { Pattern }
 // A pattern, and how many values come before it.
 data Piece { first_index: Int, pattern: Pattern }
 
-// The pieces are shared, since a job is copied for each tile and condition.
-pub type Axis { pieces: Frozen<List<Piece>>, count: Int }
+pub type Axis {
+  pieces: Frozen<List<Piece>>,  // shared, since a job is copied for each tile and condition
+  count: Int,
+  only_range: Range?,  // if there's just one, its values need no search
+}
 
 pub fn Axis.new(ranges: [Range]) -> Axis {
   require ranges.size >= 1
@@ -39,12 +42,19 @@ pub fn Axis.new(ranges: [Range]) -> Axis {
     done = end
   }
 
-  Axis { pieces: Frozen.of(pieces), count }
+  only_range = if ranges is [only] { some(only) } else { none }
+  Axis { pieces: Frozen.of(pieces), count, only_range }
 }
 
 pub fn Axis.size(self) -> Int { @count }
 
 pub fn Axis.at(self, index: Int) -> Amount {
+  require 0 <= index < @size()
+
+  if @only_range is some(range) { range.at(index) } else { @search(index) }
+}
+
+fn Axis.search(self, index: Int) -> Amount {
   require 0 <= index < @size()
 
   piece = @pieces[@pieces.partition_point(piece => piece.first_index <= index) - 1]

@@ -1,4 +1,5 @@
-// The settings to try: every feed rate of one range with every separator speed of another.
+// The settings to try: every feed rate of some ranges with every separator speed of some others.
+import ./axis { Axis }
 import ./plant { Setting }
 
 // Exact decimals, so that steps of 0.1 land on the end of their range.
@@ -55,15 +56,28 @@ pub spec fn is_preferred(a: Point, b: Point) -> Bool {
 
 // The points are numbered from the most preferred to the least. So each row has one feed rate, the
 // highest comes first, and the speed rises along a row.
-pub type Grid { pub readonly feeds: Range, pub readonly speeds: Range, pub readonly size: Size }
+pub type Grid { pub readonly feeds: Axis, pub readonly speeds: Axis, pub readonly size: Size }
   claim @size == @feeds.size() * @speeds.size()
 
 // Returns none if there are too many points to number.
-pub fn Grid.new(feeds: Range, speeds: Range) -> Grid? {
-  claim if result is some(grid) { grid.feeds == feeds and grid.speeds == speeds }
+pub fn Grid.new(feed_ranges: [Range], speed_ranges: [Range]) -> Grid? {
+  require feed_ranges.size >= 1, speed_ranges.size >= 1
+  claim if result is some(grid) {
+    grid.feeds == Axis.new(feed_ranges) and grid.speeds == Axis.new(speed_ranges)
+  }
 
-  size = try Size.of(try feeds.size().checked_mul(speeds.size()))
+  // Huge ranges can be slow to merge, so don't start if two of them are too many by themselves.
+  _ = try count_pairs(largest_size(feed_ranges), largest_size(speed_ranges))
+
+  (feeds, speeds) = (Axis.new(feed_ranges), Axis.new(speed_ranges))
+  size = try count_pairs(feeds.size(), speeds.size())
   Grid { feeds, speeds, size }
+}
+
+fn count_pairs(feeds: Int, speeds: Int) -> Size? { Size.of(try feeds.checked_mul(speeds)) }
+
+fn largest_size(ranges: [Range]) -> Int {
+  ranges.map(range => range.size()).max() else panic("there's always a range")
 }
 
 pub fn Grid.feed_of_row(self, row: Int) -> Amount { @feeds.at(@feeds.size() - 1 - row) }

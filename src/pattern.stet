@@ -58,5 +58,7 @@ fn distance_to_step(range: Range, value: Int) -> Int {
 pub fn Pattern.at(self, index: Int) -> Int {
   require 0 <= index < @size
 
+  // Where a range is alone, this saves a division for each value.
+  if @offsets.size == 1 { return @start + index * @period + @offsets[0] }
   @start + index / @offsets.size * @period + @offsets[index % @offsets.size]
 }

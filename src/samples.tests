@@ -97,9 +97,7 @@ pub fn ranges_of(text: Str) -> List<Range> {
 }
 
 pub fn grid_of(feeds: Str, speeds: Str) -> Grid {
-  (some(feed_range), some(speed_range)) =
-    (Range.read(feeds), Range.read(speeds)) else panic("those are ranges")
-  Grid.new(feed_range, speed_range) else panic("it's small")
+  Grid.new(ranges_of(feeds), ranges_of(speeds)) else panic("it's small")
 }
 
 // A settled circuit of three classes, whose product has this percentage passing both lower sieves.

@@ -7,7 +7,8 @@
 part proofs/tiles
 
 import parallel
-import ./grid { Grid, Range, as_float }
+import ./axis { Axis }
+import ./grid { Grid, as_float }
 import ./job { Job }
 import ./lane_verdicts { LaneVerdicts }
 import ./lanes { Lanes, Separators }
@@ -22,6 +23,8 @@ const least_bands = 16
 
 // A grid with more bands than this gives each core several at a time.
 const most_parts = 1024
+
+const spread_samples = 7
 
 // In settings.
 data Shape { height: Int, width: Int } where height >= 1, width >= 1
@@ -81,10 +84,18 @@ fn patch_shape(grid: Grid) -> Shape {
   best else panic("there's always a shape")
 }
 
-// Returns how far apart some neighbors in a range are, as a share of the range's middle.
-fn spread(range: Range, count: Int) -> F64 {
-  middle = (as_float(range.from) + as_float(range.to)) / 2.0
-  F64(min(count, range.size()) - 1) * as_float(range.step) / middle
+// Returns how far apart some neighbors on an axis usually are, as a share of its middle value.
+// That's the median of a few places, so that a gap or a few coarse steps don't hide the fine ones.
+fn spread(axis: Axis, count: Int) -> F64 {
+  size = axis.size()
+  steps = min(count, size) - 1
+  distances = List.filled_by(spread_samples, n => {
+    first = (size - 1 - steps) * (2 * n + 1) / (2 * spread_samples)
+    as_float(axis.at(first + steps) - axis.at(first))
+  })
+
+  middle = (as_float(axis.at((size - 1) / 2)) + as_float(axis.at(size / 2))) / 2.0
+  distances.sorted_by(distance => distance)[spread_samples / 2] / middle
 }
 
 fn try_in_tiles(job: Job, patch: Shape, tile: Shape) -> Standings {

@@ -94,3 +94,14 @@ test "a patch lies along the grid's longer or finer side" {
   expect patch_shape(grid_of("60:160:0.5", "600:1600:0.001")) == Shape { height: 1, width: 128 }
   expect patch_shape(grid_of("60:160:0.01", "600:1600:0.1")).height is 8 | 16
 }
+
+test "a gap or a few coarse steps don't change a fine grid's patches" {
+  fine = patch_shape(grid_of("90:100:0.01", "1000:1100:0.001"))
+  expect patch_shape(grid_of("90:100:0.01", "1000:1100:0.001 100:5000:100")) == fine
+  expect patch_shape(grid_of("90:100:0.01", "600:650:0.001 1450:1500:0.001")) == fine
+}
+
+test "a patch can have settings from several ranges" {
+  job = job_of("80:125:15 96:99:1.5 95", "1300:1500:100 700:1100:200 900:1200:150")
+  expect job.grid.size == 7 * 8 and verdicts_in(try_grid(job)) == one_by_one(job)
+}

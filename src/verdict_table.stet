@@ -1,5 +1,6 @@
 // Lists every setting under its verdict, in a table with a row for each feed rate.
-import ./grid { Grid, Range, as_text }
+import ./axis { Axis }
+import ./grid { Grid, as_text }
 import ./standing { Standing }
 import ./standings { Standings }
 
@@ -110,7 +111,7 @@ fn end_of_rows_like(own: [Stretch], grid: Grid, standings: Standings, row: Int) 
   end
 }
 
-fn speeds_in(wanted: Column, speeds: Range, row: [Stretch]) -> Text {
+fn speeds_in(wanted: Column, speeds: Axis, row: [Stretch]) -> Text {
   var spans = List<Text>()
   for stretch in row {
     if stretch.column == wanted {
