@@ -24,12 +24,14 @@ const program = "cement-mill"
 const default_passes = 2000
 
 type Count = Int where it >= 1
+type Ranges = List<Range> where it.size >= 1
 
 // Finds a cement mill's highest output that meets the lab's fineness targets.
+// Every feed rate of every --feed is tried once with every speed of every --speed.
 data Options {
   file: cli.File,  // the lab's sieves, surveys and targets, as JSON
-  feed: Range,  // the feed rates to try, in t/h: one number, or FROM:TO:STEP
-  speed: Range,  // the separator speeds to try, in rpm: one number, or FROM:TO:STEP
+  feed: Ranges,  // the feed rates to try, in t/h: one number, or FROM:TO:STEP
+  speed: Ranges,  // the separator speeds to try, in rpm: one number, or FROM:TO:STEP
   hardness_drift: Percent = 0,  // how far the breakage rates may drift either way: 0 to 50%
   cut_drift: Percent = 0,  // how far the cut size may drift either way: 0 to 50%
   best: Count = 5,  // how many of the best settings to list
@@ -125,7 +127,7 @@ fn complain(exit_code: u8, message: Str) -> u8 {
 
 fn main() -> u8 {
   options = cli.read<Options>(program) catch e { return cli.report(e) }
-  settings = Grid.new([options.feed], [options.speed])
+  settings = Grid.new(options.feed, options.speed)
     else return complain(2, "--feed and --speed give too many settings to count")
   source = io.read(options.file.path()) catch e { return complain(2, "{e}") }
   results = lab.parse(source) catch e { return complain(2, e.message) }

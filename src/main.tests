@@ -485,3 +485,125 @@ test "more passes aren't suggested for a setting that's off target in another co
     expect cautions_with("{options} --cut-drift 3").is_empty()
   })
 }
+
+const finer_feeds_report: Str = embed "../test/reports/finer_feeds.txt"
+
+test "a range of finer steps can lie within a coarse one" with scenarios {
+  with_tool(() => {
+    expect run_command("works.json --feed 80:125:5 --feed 96:99:1 --speed 700:1500:50 --best 3")
+      == CommandResult { exit_code: 0, stdout: finer_feeds_report }
+  })
+}
+
+const skipped_speeds_report: Str = embed "../test/reports/skipped_speeds.txt"
+
+test "the table joins speeds across a gap between ranges" with scenarios {
+  with_tool(() => {
+    options = "--speed 1200:1400:50 --feed 90:100:2 --speed 800:1000:50 --best 2"
+    expect run_command("works.json {options}")
+      == CommandResult { exit_code: 0, stdout: skipped_speeds_report }
+  })
+}
+
+const single_numbers_report: Str = embed "../test/reports/single_numbers.txt"
+
+test "single numbers can come in any order" with scenarios {
+  with_tool(() => {
+    expect run_command("works.json --feed 92 --feed 105 --feed 85 --speed 1150 --speed 900")
+      == CommandResult { exit_code: 0, stdout: single_numbers_report }
+  })
+}
+
+const falling_ranges_report: Str = embed "../test/reports/falling_ranges.txt"
+
+test "the highest feed rate and the slowest speed are those of all the ranges" with scenarios {
+  with_tool(() => {
+    options = "--feed 88:94:2 --feed 70:80:5 --speed 1200:1300:50 --speed 1100:1190:50 --best 4"
+    expect run_command("works.json {options}")
+      == CommandResult { exit_code: 0, stdout: falling_ranges_report }
+  })
+}
+
+const ranges_under_drift_report: Str = embed "../test/reports/ranges_under_drift.txt"
+
+test "several ranges give one report under drift too" with scenarios {
+  with_tool(() => {
+    ranges = "--feed 85:100:5 --feed 92:94:1 --speed 1000:1200:100 --speed 1125:1175:25"
+    expect run_command("works.json {ranges} --hardness-drift 5 --cut-drift 3 --best 2")
+      == CommandResult { exit_code: 0, stdout: ranges_under_drift_report }
+  })
+}
+
+const short_of_the_end_report: Str = embed "../test/reports/short_of_the_end.txt"
+
+test "the fastest speed is the highest step of any range" with scenarios {
+  with_tool(() => {
+    options = "--feed 90:96:3 --feed 80:84:2 --speed 950:1040:50 --speed 800:900:50 --best 1"
+    expect run_command("works.json {options}")
+      == CommandResult { exit_code: 0, stdout: short_of_the_end_report }
+  })
+}
+
+const ranges_miss_report: Str = embed "../test/reports/ranges_miss.txt"
+
+test "several ranges can all miss" with scenarios {
+  with_tool(() => {
+    expect run_command("works.json --feed 110:130:10 --feed 105 --speed 900 --speed 1100")
+      == CommandResult { exit_code: 1, stdout: ranges_miss_report }
+  })
+}
+
+test "any bad range is refused by its option's name, and so is a missing one" with scenarios {
+  misfit = "must be a number or FROM:TO:STEP, rising, above 0 and to 3 decimals at most"
+  with_tool(() => {
+    expect run_command("works.json --feed 95 --speed 1200:1100:50 --speed 1050")
+      == refusal("--speed {misfit} (see --help)")
+    expect run_command("works.json --feed 95 --feed 0 --feed 90 --speed 1050")
+      == refusal("--feed {misfit} (see --help)")
+    expect run_command("works.json --feed 95 --feed 90")
+      == refusal("--speed is needed (see --help)")
+    expect run_command("works.json --speed 900 --speed 950")
+      == refusal("--feed is needed (see --help)")
+  })
+}
+
+test "ranges that could each be counted can be too many together" with scenarios {
+  feeds = "--feed 1:200000000:1 --feed 1.5:200000000:1"
+  with_tool(() => {
+    expect run_command("works.json {feeds} --speed 1:200000000:1")
+      == refusal("--feed and --speed give too many settings to count")
+  })
+}
+
+test "ranges that overlap give the report of one range with their values, in any order"
+    with scenarios {
+  drift = each("", "--hardness-drift 5 --cut-drift 3")
+  feeds = ["--feed 85:100:5", "--feed 90:110:10", "--feed 95:109:10"]
+  speeds = ["--speed 900:1300:100", "--speed 1100", "--speed 950:1250:50"]
+  with_tool(() => {
+    whole = run_command("works.json --feed 85:110:5 --speed 900:1300:50 {drift}")
+    expect whole.exit_code == 0
+    for order in [[0, 1, 2], [0, 2, 1], [1, 0, 2], [1, 2, 0], [2, 0, 1], [2, 1, 0]] {
+      options = order.map(i => "{feeds[i]} {speeds[i]}").join(" ")
+      expect run_command("works.json {options} {drift}") == whole
+    }
+  })
+}
+
+test "one setting is still one setting when it's given twice" with scenarios {
+  with_tool(() => {
+    for once in ["--feed 95 --speed 1050", "--feed 105 --speed 900"] {
+      expect run_command("works.json {once} {once}") == run_command("works.json {once}")
+    }
+  })
+}
+
+test "the help says that the ranges can be repeated" with scenarios {
+  with_tool(() => {
+    repeatable = run_command("--help").stdout
+      .lines()
+      .filter(line => line.ends_with("(required) (can be repeated)"))
+      .map(line => "{line.trim().cut(' ').0}")
+    expect repeatable == ["--feed", "--speed"]
+  })
+}
