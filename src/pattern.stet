@@ -18,11 +18,21 @@ pub fn Pattern.new(ranges: [Range], start: Int, end: Int) -> Pattern {
   require ranges.all(range => range.from.units <= start and end <= range.to.units)
 
   length = end - start + 1
-  period = common_period(ranges, length)
-  offsets = offsets_of(ranges, start, period)
+  needed = without_covered(ranges)
+  period = common_period(needed, length)
+  offsets = offsets_of(needed, start, period)
   in_last_period = offsets.partition_point(offset => offset < length % period)
   size = length / period * offsets.size + in_last_period
   Pattern { start, end, period, offsets, size }
+}
+
+// A range whose steps all land on the finest one's adds no value, and would only lengthen the
+// period.
+fn without_covered(ranges: [Range]) -> List<Range> {
+  finest = ranges.min_by(range => range.step.units) else return []
+  [finest] + ranges.filter(range => {
+    range.step.units % finest.step.units != 0 or distance_to_step(finest, range.from.units) != 0
+  })
 }
 
 // Returns the least common multiple of the steps, or the length if that's less.

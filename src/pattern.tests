@@ -18,6 +18,11 @@ test "only one period is stored, however long the ranges are" {
   expect pattern.at(pattern.size - 1) == 6_000_000_998
 }
 
+test "a coarse range that lies on a fine one doesn't lengthen the period" {
+  pattern = Pattern.new(ranges_of("700:1500:50 600:1600:0.002 600.1:1600:7"), 700_000, 1_500_000)
+  expect pattern.offsets == [0] and pattern.period == 2
+}
+
 test "steps can have a common multiple that's too large for a number" {
   ranges = ranges_of(
     "0.001:9223372036854775.807:4000000000000000 1:9223372036854775.807:9000000000000000.001"
