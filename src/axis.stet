@@ -2,16 +2,19 @@
 //
 // The ranges are cut wherever one starts or ends, which leaves a pattern between each two cuts. So
 // a value can be found by its index without listing them all.
-import ./grid { Amount, Range }
+import ./grid { Amount, Range, as_float }
 import ./pattern { Pattern }
 
 // A pattern, and how many values come before it.
 data Piece { first_index: Int, pattern: Pattern }
 
+fn Piece.has_index(self, index: Int) -> Bool { 0 <= index - @first_index < @pattern.size }
+
+inline fn Piece.at(self, index: Int) -> Amount { Amount.units(@pattern.at(index - @first_index)) }
+
 pub type Axis {
   pieces: Frozen<List<Piece>>,  // shared, since a job is copied for each tile and condition
   count: Int,
-  only_range: Range?,  // if there's just one, its values need no search
 }
 
 pub fn Axis.new(ranges: [Range]) -> Axis {
@@ -42,8 +45,7 @@ pub fn Axis.new(ranges: [Range]) -> Axis {
     done = end
   }
 
-  only_range = if ranges is [only] { some(only) } else { none }
-  Axis { pieces: Frozen.of(pieces), count, only_range }
+  Axis { pieces: Frozen.of(pieces), count }
 }
 
 pub fn Axis.size(self) -> Int { @count }
@@ -51,12 +53,24 @@ pub fn Axis.size(self) -> Int { @count }
 pub fn Axis.at(self, index: Int) -> Amount {
   require 0 <= index < @size()
 
-  if @only_range is some(range) { range.at(index) } else { @search(index) }
+  @piece_with(index).at(index)
 }
 
-fn Axis.search(self, index: Int) -> Amount {
+// Returns the values at some indexes, as floats. It's quickest if they're neighbors, since those
+// are nearly always in one piece.
+pub inline fn Axis.floats_at(self, count: Int, index_of: fn(Int) -> Int) -> List<F64> {
+  require count >= 1
+
+  piece = @piece_with(index_of(0))
+  if piece.has_index(index_of(count - 1)) {
+    List.filled_by(count, k => as_float(piece.at(index_of(k))))
+  } else {
+    List.filled_by(count, k => as_float(@at(index_of(k))))
+  }
+}
+
+fn Axis.piece_with(self, index: Int) -> read Piece {
   require 0 <= index < @size()
 
-  piece = @pieces[@pieces.partition_point(piece => piece.first_index <= index) - 1]
-  Amount.units(piece.pattern.at(index - piece.first_index))
+  @pieces[@pieces.partition_point(piece => piece.first_index <= index) - 1]
 }

@@ -54,3 +54,11 @@ test "it has the values that a plain list would, in whatever order the ranges co
     expect Axis.new(ranges[..count].reversed()).values() == listed(ranges[..count])
   }
 }
+
+test "neighbors are the same in one piece as across several, rising or falling" {
+  axis = Axis.new(ranges_of("1:12:2 6:9:1.5 20.5"))
+  all = axis.values().map(as_float)
+  (start, count) = (each(0..5), each(1..=5))
+  expect axis.floats_at(count, k => start + k) == all[start..start + count]
+  expect axis.floats_at(count, k => start + count - 1 - k) == all[start..start + count].reversed()
+}

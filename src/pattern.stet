@@ -65,7 +65,7 @@ fn distance_to_step(range: Range, value: Int) -> Int {
   (range.from.units - value).floor_mod(range.step.units)
 }
 
-pub fn Pattern.at(self, index: Int) -> Int {
+pub inline fn Pattern.at(self, index: Int) -> Int {
   require 0 <= index < @size
 
   // Where a range is alone, this saves a division for each value.

@@ -227,7 +227,7 @@ fn separators_for(job: Job, columns: Span, patch_width: Int) -> Separators {
   proved require patch_width >= 1 and columns.end <= job.grid.speeds.size()
   claim has_speeds(result.shares, job, columns, patch_width)
 
-  speeds = List.filled_by(patch_width, k => as_float(job.grid.speeds.at(columns.nearest(k))))
+  speeds = job.grid.speeds.floats_at(patch_width, k => columns.nearest(k))
   Separators.new(job.circuit, speeds)
 }
 
@@ -237,7 +237,8 @@ fn feed(edit flows: Lanes, job: Job, rows: Span, patch: Shape) {
   claim flows.is_fed() and flows.has_setup_of(old flows)
   claim has_feeds(flows.exact_feed, job, rows, patch.width)
 
-  rates = List.filled_by(patch.height, k => as_float(job.grid.feed_of_row(rows.nearest(k))))
+  last = job.grid.feeds.size() - 1
+  rates = job.grid.feeds.floats_at(patch.height, k => last - rows.nearest(k))
   flows.set_feeds(lane => rates[lane / patch.width])
 }
 
