@@ -43,6 +43,15 @@ pub fn Range.at(self, index: Int) -> Amount {
   @from + @step * index
 }
 
+// The value, in thousandths, is a whole number of steps from the start, and isn't past the end.
+pub spec fn Range.has(self, value: Int) -> Bool {
+  @from.units <= value <= @to.units and (value - @from.units) % @step.units == 0
+}
+
+pub spec fn any_has(ranges: [Range], value: Int) -> Bool {
+  any range in ranges { range.has(value) }
+}
+
 pub data Point { feed_tph: Amount, speed_rpm: Amount }
 
 pub fn Point.setting(self) -> Setting {
