@@ -2,8 +2,10 @@
 //
 // The ranges are cut wherever one starts or ends, which leaves a pattern between each two cuts. So
 // a value can be found by its index without listing them all.
-import ./grid { Amount, Range, as_float }
-import ./pattern { Pattern }
+part proofs/axis
+
+import ./grid { Amount, Range, any_has, as_float }
+import ./pattern { Pattern, has_own_values, numbers_every_value, values_rise }
 
 // A pattern, and how many values come before it.
 data Piece { first_index: Int, pattern: Pattern }
@@ -16,9 +18,14 @@ pub type Axis {
   pieces: Frozen<List<Piece>>,  // shared, since a job is copied for each tile and condition
   count: Int,
 }
+  claim @count >= 1 and are_in_order(@pieces.value, @count)
+
+// The value is in thousandths.
+pub spec fn Axis.has(self, value: Int) -> Bool { in_pieces(@pieces.value, value) }
 
 pub fn Axis.new(ranges: [Range]) -> Axis {
   require ranges.size >= 1
+  claim every value: Int { result.has(value) == any_has(ranges, value) }
 
   sorted = ranges.sorted_by(range => range.from.units)
   var pieces = List<Piece>(), count = 0
@@ -26,6 +33,18 @@ pub fn Axis.new(ranges: [Range]) -> Axis {
   // The values up to `done` have their pieces. The running ranges have started, and go past it.
   var done = 0, started = 0, running = List<Range>()
   while started < sorted.size or not running.is_empty() {
+    invariant done >= 0 and 0 <= started <= sorted.size
+    invariant are_in_order(pieces, count) and every piece in pieces { piece.pattern.end <= done }
+    invariant every range in running { range.from.units - 1 <= done < range.to.units }
+    invariant every range in sorted[started..] { done < range.from.units }
+    invariant every value: Int {
+      in_pieces(pieces, value) == (value <= done and any_has(sorted, value))
+    }
+
+    invariant every value: Int {
+      if value > done { any_has(running, value) == any_has(sorted[..started], value) }
+    }
+
     var end = if started < sorted.size { sorted[started].from.units - 1 } else { Int.max_value() }
     if end == done {
       running.push(sorted[started])
@@ -35,6 +54,13 @@ pub fn Axis.new(ranges: [Range]) -> Axis {
 
     for range in running { end = min(end, range.to.units) }
     pattern = Pattern.new(running, done + 1, end)
+    prove every value in done + 1..=end { pattern.has(value) == any_has(sorted, value) }
+    prove every value: Int {
+      if pattern.has(value) { pattern.size > 0 }
+    } by {
+      numbers_every_value(pattern, value)
+    }
+
     if pattern.size > 0 {
       first_index = count
       count += pattern.size
@@ -45,6 +71,7 @@ pub fn Axis.new(ranges: [Range]) -> Axis {
     done = end
   }
 
+  prove any_has(sorted, sorted[0].from.units)
   Axis { pieces: Frozen.of(pieces), count }
 }
 
@@ -52,6 +79,7 @@ pub fn Axis.size(self) -> Int { @count }
 
 pub fn Axis.at(self, index: Int) -> Amount {
   require 0 <= index < @size()
+  claim result.units == @value_at(index)
 
   @piece_with(index).at(index)
 }
@@ -60,6 +88,8 @@ pub fn Axis.at(self, index: Int) -> Amount {
 // are nearly always in one piece.
 pub inline fn Axis.floats_at(self, count: Int, index_of: fn(Int) -> Int) -> List<F64> {
   require count >= 1
+  claim result.size == count
+  claim every k in 0..count { identical(result[k], as_float(@at(index_of(k)))) }
 
   piece = @piece_with(index_of(0))
   if piece.has_index(index_of(count - 1)) {
@@ -71,6 +101,12 @@ pub inline fn Axis.floats_at(self, count: Int, index_of: fn(Int) -> Int) -> List
 
 fn Axis.piece_with(self, index: Int) -> read Piece {
   require 0 <= index < @size()
+  claim result.has_index(index)
+  claim every other in 0..@size() {
+    if result.has_index(other) {
+      @value_at(other) == result.pattern.value_at(other - result.first_index)
+    }
+  }
 
   @pieces[@pieces.partition_point(piece => piece.first_index <= index) - 1]
 }
