@@ -1,5 +1,5 @@
 // The settings to try: every feed rate of some ranges with every separator speed of some others.
-import ./axis { Axis }
+import ./axis { Axis, gives_every_value, gives_only_its_values, rises, same_values_same_places }
 import ./plant { Setting }
 
 // Exact decimals, so that steps of 0.1 land on the end of their range.
@@ -68,12 +68,15 @@ pub spec fn is_preferred(a: Point, b: Point) -> Bool {
 pub type Grid { pub readonly feeds: Axis, pub readonly speeds: Axis, pub readonly size: Size }
   claim @size == @feeds.size() * @speeds.size()
 
+pub spec fn Grid.is_of(self, feed_ranges: [Range], speed_ranges: [Range]) -> Bool {
+  (every value: Int { @feeds.has(value) == any_has(feed_ranges, value) })
+    and every value: Int { @speeds.has(value) == any_has(speed_ranges, value) }
+}
+
 // Returns none if there are too many points to number.
 pub fn Grid.new(feed_ranges: [Range], speed_ranges: [Range]) -> Grid? {
   require feed_ranges.size >= 1, speed_ranges.size >= 1
-  claim if result is some(grid) {
-    grid.feeds == Axis.new(feed_ranges) and grid.speeds == Axis.new(speed_ranges)
-  }
+  claim if result is some(grid) { grid.is_of(feed_ranges, speed_ranges) }
 
   // Huge ranges can be slow to merge, so don't start if two of them are too many by themselves.
   _ = try count_pairs(largest_size(feed_ranges), largest_size(speed_ranges))
@@ -102,6 +105,14 @@ pub fn Grid.point(self, index: Int) -> Point {
 pub proof fn earlier_is_preferred(grid: Grid, earlier: Int, later: Int) {
   require 0 <= earlier < later < grid.size
   claim is_preferred(grid.point(earlier), grid.point(later))
+
+  spec columns = grid.speeds.size()
+  spec top = grid.feeds.size() - 1
+  if earlier / columns == later / columns {
+    rises(grid.speeds, earlier % columns, later % columns)
+  } else {
+    rises(grid.feeds, top - later / columns, top - earlier / columns)
+  }
 }
 
 // No pair of a feed rate and a speed is left out.
@@ -112,4 +123,58 @@ pub proof fn has_every_pair(grid: Grid, feed: Int, speed: Int) {
   claim 0 <= index < grid.size
   claim grid.point(index).feed_tph == grid.feeds.at(feed)
   claim grid.point(index).speed_rpm == grid.speeds.at(speed)
+}
+
+// Every step of every range of feed rates is tried with every step of every range of speeds.
+pub proof fn tries_every_step(
+  grid: Grid,
+  feeds: [Range],
+  speeds: [Range],
+  feed: Range,
+  speed: Range,
+  i: Int,
+  j: Int,
+) {
+  require grid.is_of(feeds, speeds), feeds.has(feed), speeds.has(speed)
+  require 0 <= i < feed.size(), 0 <= j < speed.size()
+
+  spec wanted = Point { feed_tph: feed.at(i), speed_rpm: speed.at(j) }
+  claim any index in 0..grid.size { grid.point(index) == wanted }
+
+  prove feed.has(wanted.feed_tph.units) and speed.has(wanted.speed_rpm.units)
+  gives_every_value(grid.feeds, wanted.feed_tph.units)
+  gives_every_value(grid.speeds, wanted.speed_rpm.units)
+  has_every_pair(
+    grid,
+    grid.feeds.index_of(wanted.feed_tph.units),
+    grid.speeds.index_of(wanted.speed_rpm.units),
+  )
+}
+
+// Nothing else is tried, so a speed that was left out, say for its vibration, is never recommended.
+pub proof fn tries_nothing_else(grid: Grid, feeds: [Range], speeds: [Range], index: Int) {
+  require grid.is_of(feeds, speeds), 0 <= index < grid.size
+  claim any_has(feeds, grid.point(index).feed_tph.units)
+  claim any_has(speeds, grid.point(index).speed_rpm.units)
+
+  gives_only_its_values(grid.feeds, grid.feeds.size() - 1 - index / grid.speeds.size())
+  gives_only_its_values(grid.speeds, index % grid.speeds.size())
+}
+
+// The same ranges in another order give the same feed rate to each row, and speed to each column.
+pub proof fn order_is_ignored(
+  a: Grid,
+  b: Grid,
+  feeds: [Range],
+  speeds: [Range],
+  other_feeds: [Range],
+  other_speeds: [Range],
+) {
+  require a.is_of(feeds, speeds), b.is_of(other_feeds, other_speeds)
+  require is_permutation(feeds, other_feeds), is_permutation(speeds, other_speeds)
+  claim a.feeds.size() == b.feeds.size() and a.speeds.size() == b.speeds.size()
+  claim every index in 0..a.size { a.point(index) == b.point(index) }
+
+  same_values_same_places(a.feeds, b.feeds)
+  same_values_same_places(a.speeds, b.speeds)
 }

@@ -52,6 +52,8 @@ fn Options.drift(self) -> Drift { Drift { hardness: @hardness_drift, cut: @cut_d
 data Study { text: Text, swept: Sweep, has_recommendation: Bool }
 
 fn study(results: Lab, settings: Grid, options: Options) -> Study {
+  proved require settings.is_of(options.feed, options.speed)
+
   // The sweep's claims are about its job, which has to be the one that was asked for.
   claim result.swept.job.grid == settings and result.swept.job.max_passes == options.max_passes
   claim identical(result.swept.job.targets, results.targets)

@@ -5,6 +5,8 @@ spec fn end_index(piece: Piece) -> Int { piece.first_index + piece.pattern.size 
 
 // The pieces share out the indexes up to the count, and a later piece has higher values.
 spec fn are_in_order(pieces: [Piece], count: Int) -> Bool {
+  opaque
+
   count == (if pieces.is_empty() { 0 } else { end_index(pieces[pieces.size - 1]) })
     and (every i, piece in pieces {
       piece.pattern.size >= 1
@@ -32,6 +34,8 @@ spec fn Axis.place_of(self, index: Int) -> Int {
 }
 
 pub spec fn Axis.value_at(self, index: Int) -> Int {
+  opaque
+
   if not (0 <= index < @count) { return 0 }
   piece = @pieces[@place_of(index)]
   piece.pattern.value_at(index - piece.first_index)
