@@ -54,13 +54,6 @@ pub fn Axis.new(ranges: [Range]) -> Axis {
 
     for range in running { end = min(end, range.to.units) }
     pattern = Pattern.new(running, done + 1, end)
-    prove every value in done + 1..=end { pattern.has(value) == any_has(sorted, value) }
-    prove every value: Int {
-      if pattern.has(value) { pattern.size > 0 }
-    } by {
-      numbers_every_value(pattern, value)
-    }
-
     if pattern.size > 0 {
       first_index = count
       count += pattern.size

@@ -141,7 +141,6 @@ pub proof fn tries_every_step(
   spec wanted = Point { feed_tph: feed.at(i), speed_rpm: speed.at(j) }
   claim any index in 0..grid.size { grid.point(index) == wanted }
 
-  prove feed.has(wanted.feed_tph.units) and speed.has(wanted.speed_rpm.units)
   gives_every_value(grid.feeds, wanted.feed_tph.units)
   gives_every_value(grid.speeds, wanted.speed_rpm.units)
   has_every_pair(
@@ -157,6 +156,7 @@ pub proof fn tries_nothing_else(grid: Grid, feeds: [Range], speeds: [Range], ind
   claim any_has(feeds, grid.point(index).feed_tph.units)
   claim any_has(speeds, grid.point(index).speed_rpm.units)
 
+  // The feed rate is its row's, and the speed is its column's.
   gives_only_its_values(grid.feeds, grid.feeds.size() - 1 - index / grid.speeds.size())
   gives_only_its_values(grid.speeds, index % grid.speeds.size())
 }

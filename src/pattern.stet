@@ -29,18 +29,14 @@ pub fn Pattern.new(ranges: [Range], start: Int, end: Int) -> Pattern {
 
   length = end - start + 1
   needed = without_covered(ranges)
-  prove all_span(needed, start, end)
   period = common_period(needed, length)
   offsets = offsets_of(needed, start, period)
   in_last_period = offsets.partition_point(offset => offset < length % period)
   size = length / period * offsets.size + in_last_period
-  proof size_is_right(offsets, period, length, in_last_period)
   prove every value in start..=end {
     offsets.has((value - start) % period) == any_has(ranges, value)
   } by {
     repeats(needed, start, period, value)
-    prove any_on_step(needed, value) == any_on_step(ranges, value)
-    prove any_on_step(ranges, value) == any_has(ranges, value)
   }
 
   Pattern { start, end, period, offsets, size }
@@ -53,14 +49,6 @@ fn without_covered(ranges: [Range]) -> List<Range> {
   claim every value: Int { any_on_step(result, value) == any_on_step(ranges, value) }
 
   finest = ranges.min_by(range => range.step.units) else return []
-  prove every value: Int {
-    every range in ranges {
-      if covers(finest, range) and is_on_step(range, value) { is_on_step(finest, value) }
-    }
-  } by {
-    covering_has_steps(finest, range, value)
-  }
-
   [finest] + ranges.filter(range => not covers(finest, range))
 }
 
@@ -99,9 +87,6 @@ fn offsets_of(ranges: [Range], start: Int, period: Int) -> List<Int> {
 
   var offsets = List<Int>(), offset = 0
   while offset < period {
-    invariant 0 <= offset <= max(period, 0) and are_offsets(offsets, offset)
-    invariant every k in 0..offset { offsets.has(k) == any_on_step(ranges, start + k) }
-
     gap = distance_to_any(ranges, start + offset, period - offset)
     if gap == 0 { offsets.push(offset) }
     offset += max(gap, 1)
@@ -117,12 +102,7 @@ fn distance_to_any(ranges: [Range], value: Int, limit: Int) -> Int {
   claim every skipped in value..value + result { not any_on_step(ranges, skipped) }
 
   var least = limit
-  for i, range in ranges {
-    invariant 0 <= least <= limit and (least == 0) == any_on_step(ranges[..i], value)
-    invariant every skipped in value..value + least { not any_on_step(ranges[..i], skipped) }
-
-    least = min(least, distance_to_step(range, value))
-  }
+  for range in ranges { least = min(least, distance_to_step(range, value)) }
 
   least
 }

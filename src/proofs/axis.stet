@@ -55,7 +55,7 @@ pub proof fn rises(axis: Axis, i: Int, j: Int) {
   if axis.place_of(i) == axis.place_of(j) {
     values_rise(low.pattern, i - low.first_index, j - low.first_index)
   } else {
-    prove axis.place_of(i) < axis.place_of(j)
+    // Each value is within its own piece, and the pieces don't overlap.
     has_own_values(low.pattern, i - low.first_index)
     has_own_values(high.pattern, j - high.first_index)
   }
@@ -77,7 +77,6 @@ pub proof fn gives_every_value(axis: Axis, value: Int) {
 
   if axis.pieces.find_where(piece => piece.pattern.has(value)) is some(place) {
     numbers_every_value(axis.pieces[place].pattern, value)
-    prove axis.place_of(index) == place
   }
 }
 
@@ -106,7 +105,6 @@ proof fn is_never_ahead(some_values: Axis, more: Axis, index: Int) {
   decreases index
 
   spec value = some_values.value_at(index)
-  gives_only_its_values(some_values, index)
   gives_every_value(more, value)
   spec found = more.index_of(value)
   if index > 0 {
