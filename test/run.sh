@@ -54,6 +54,26 @@ expect_exit 0 "$works" --feed 60:160:0.01 --speed 600:1600:0.1
 expect_text out 'Tried 100,020,001 settings: 43,033,316 settled (23,848,447 on target), '
 [ "$(cksum < out)" = '701663902 382355' ] || { echo "the fine grid's report has changed"; exit 1; }
 
+# The same settings, from ranges that overlap, interleave and repeat, give the same report.
+mv out whole
+expect_exit 0 "$works" --feed 90:160:0.01 --feed 60:160:5 --feed 60:100:0.01 --feed 95 \
+  --speed 600.1:1600:0.2 --speed 700:1500:0.7 --speed 600:1600:0.2
+cmp whole out
+
+# With the best speeds left out, the winner is the better of the two sides' own.
+expect_exit 0 "$works" --feed 60:160:0.01 --speed 1150:1600:1
+mv out faster
+expect_exit 0 "$works" --feed 60:160:0.01 --speed 600:1050:1 --speed 1150:1600:1
+expect_text out "$(sed -n 1p faster)"
+expect_text out 'Tried 9,020,902 settings: '
+
+# Ten thousand ranges of one number each.
+expect_exit 0 "$works" --feed 60:159.99:0.01 --speed 1000:1200:50
+mv out whole
+singles=$(awk 'BEGIN { for (n = 15999; n >= 6000; n--) printf "--feed %d.%02d ", n / 100, n % 100 }')
+expect_exit 0 "$works" $singles --speed 1000:1200:50
+cmp whole out
+
 # Thirty sieves, which is where the lanes' rounding is largest. With so few passes, a lane that
 # settled a pass late would move the edge of the unresolved settings.
 expect_exit 0 "$thirty" --feed 60:160:0.05 --speed 600:1600:0.5 --max-passes 25
