@@ -3,7 +3,11 @@ import ./samples { ranges_of }
 
 fn Axis.values(self) -> List<Amount> { List.filled_by(@size(), index => @at(index)) }
 
-fn values(ranges: Str) -> Text { Axis.new(ranges_of(ranges)).values().map(as_text).join(" ") }
+// A thorough run changes the texts, which can make a range far too long to list.
+fn values(ranges: Str) -> Text {
+  axis = Axis.new(ranges_of(ranges))
+  if axis.size() > 1000 { "{axis.size()} values" } else { axis.values().map(as_text).join(" ") }
+}
 
 expect values("92 105 85") == "85 92 105"
 expect values("1200:1300:50 1100:1190:50") == "1100 1150 1200 1250 1300"
