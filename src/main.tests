@@ -607,3 +607,14 @@ test "the help says that the ranges can be repeated" with scenarios {
     expect repeatable == ["--feed", "--speed"]
   })
 }
+
+const wide_gap: Str = embed "../test/wide_gap.json"
+const wide_gap_report: Str = embed "../test/reports/wide_gap.txt"
+
+// The lab measured 98.5% at this very setting, and the target is 99.5%.
+test "a target under a wide gap in the sieves is met only with a caution" with scenarios {
+  with_tool(() => {
+    expect run_on(wide_gap, "--feed 105 --speed 900")
+      == CommandResult { exit_code: 0, stdout: wide_gap_report }
+  })
+}
