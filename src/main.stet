@@ -10,6 +10,7 @@ import ./drift { Drift, Percent }
 import ./drift_report
 import ./fit
 import ./fit_report { Checked }
+import ./gaps { is_under_wide_gap }
 import ./grid { Grid, Point, Range }
 import ./job { Job }
 import ./lab { Lab }
@@ -71,6 +72,13 @@ fn study(results: Lab, settings: Grid, options: Options) -> Study {
   claim if result.swept.best(options.best).first() is some(best)
       and is_over_ten_percent_outside(best.point.speed_rpm, results.surveys) {
     result.text.contains(report.far_caution)
+  }
+
+  // So does a target that's under a wide gap in the sieves, whatever is recommended.
+  claim every target in results.targets {
+    if is_under_wide_gap(results.sieves, target.sieve) {
+      result.text.contains(gaps.caution(results.sieves[target.sieve]))
+    }
   }
 
   plant = fit.fit_plant(results)

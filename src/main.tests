@@ -618,3 +618,74 @@ test "a target under a wide gap in the sieves is met only with a caution" with s
       == CommandResult { exit_code: 0, stdout: wide_gap_report }
   })
 }
+
+// How much wider a sieve is than the next finer one.
+type Gap = twice | just_under_thrice | thrice | just_over_thrice | tenfold
+
+// In hundredths of a micron, where floats would put some gaps of exactly 3 on the wrong side.
+data GappedLab { finest: Int where 10 <= it <= 2000, gaps: [Gap; 3], targeted: List<u8> }
+
+// From coarse to fine.
+fn GappedLab.openings(self) -> List<Int> {
+  var openings: List<Int> = [@finest]
+  for gap in @gaps {
+    below = openings[0]
+    openings.insert(0, match gap {
+      :twice => 2 * below
+      :just_under_thrice => 3 * below - 1
+      :thrice => 3 * below
+      :just_over_thrice => 3 * below + 1
+      :tenfold => 10 * below
+    })
+  }
+
+  openings
+}
+
+// Compares the cautions on gaps with those that follow from whole numbers, and counts them.
+fn GappedLab.check_cautions(self) -> Int {
+  openings = @openings()
+  names = openings.map(hundredths => "{F64(hundredths) / 100.0}")
+  targeted: List<Int> = if @targeted.is_empty() { [0] } else { @targeted.map(n => Int(n) % 4) }
+  targets = targeted.map(sieve => `{ "min_passing": 0, "sieve_um": ` + "{names[sieve]} }")
+  lab_file = """
+    \{
+      "sieves_um": [{names.join(", ")}], "capacity_tph": 9000, "targets": [{targets.join(", ")}],
+      "surveys": [\{
+        "feed_tph": 98, "speed_rpm": 1000, "mill_kw": 3550, "separator_kw": 399,
+        "clinker": [100, 18, 5.1, 3.2], "discharge": [100, 99.4, 90.1, 72.2],
+        "rejects": [100, 99, 83.7, 55.7], "product": [100, 100, 99.7, 96.2]
+      }]
+    }
+    """
+
+  expected = [1, 2, 3][..]
+    .filter(sieve => targeted.has(sieve) and openings[sieve - 1] > 3 * openings[sieve])
+    .map(
+      sieve => "the next sieve above {names[sieve]} um is over 3 times as wide, "
+        + "so don't rely on that target."
+    )
+
+  // The first feed rate is recommended, and the second chokes the mill.
+  for (feed, exit_code) in [(50, 0), (9001, 1)] {
+    ran = run_on(lab_file, "--feed {feed} --speed 1000")
+    expect Int(ran.exit_code) == exit_code
+    expect cautions_of(ran).filter(line => line.contains("sieve")) == expected
+  }
+
+  expected.size
+}
+
+test "each targeted sieve under a wide gap has one caution, from coarse to fine" (drawn: GappedLab)
+    with scenarios {
+  with_tool(() => { _ = drawn.check_cautions() })
+}
+
+// As floats, 2.1 is over 3 times 0.7.
+test "a gap is measured on the digits that were written" with scenarios {
+  exact = GappedLab { finest: 70, gaps: [:thrice; 3], targeted: [3, 0, 1, 2, 3] }
+  with_tool(() => {
+    expect exact.check_cautions() == 0
+    expect GappedLab { ..exact, gaps: [:just_over_thrice; 3] }.check_cautions() == 3
+  })
+}
