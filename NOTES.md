@@ -17,6 +17,7 @@
 11. Each setting that's on target is counted exactly once, as holding or fragile.
 12. Every feed rate of every range is tried with every speed of every range, and nothing else is tried.
 13. The order in which the ranges are given never changes the report. It depends only on which values they have, so one range gives the same report whole as in pieces.
+14. A target whose next coarser sieve is over 3 times as wide always has its caution.
 
 ## Other rules
 - Among settings with the same output, the slowest separator is best, since it takes the least energy.
@@ -27,6 +28,7 @@
 - The flow of rejects isn't measured. It's worked out from the sieve results of the discharge, the rejects and the product.
 - A survey is refused unless its product is finer than its clinker and its rejects, and its discharge is between its rejects and its product. So is a file with an unknown field, no survey or no target.
 - The 10% outside the surveyed speeds is worked out exactly, in decimals. A speed between two surveys is never outside them, however far apart they are.
+- A gap between sieves is worked out exactly too, so 2.1 um isn't over 3 times 0.7 um.
 - The fastest speed tried is the highest step of any range, which may be short of that range's end. A higher feed rate that's unresolved there doesn't suggest a faster separator.
 - A survey that doesn't settle when it's replayed fits poorly. Its separator's power is still compared.
 - A setting whose flows stop changing without balancing is unresolved. Rounding can cause that where the rejects are hundreds of times the feed, and more passes don't help then.

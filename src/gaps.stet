@@ -2,7 +2,9 @@
 //
 // The model gives each class one grain size. In a wide class, that's far above the grains that just
 // stay on the sieve below, so the model leaves too little residue on that sieve.
+import ./digits { times_ten_to }
 import ./sieves { Sieves }
+import ./targets { Target }
 
 // The next coarser sieve is over 3 times as wide, by the digits that were written.
 pub spec fn is_under_wide_gap(sieves: Sieves, sieve: Int) -> Bool {
@@ -15,6 +17,38 @@ spec fn excess(coarse_um: F64, fine_um: F64) -> Int {
   (fine, fine_exponent) = fine_um.decimal_digits() else return 0
   shift = coarse_exponent - fine_exponent
   coarse * 10.power(max(shift, 0)) - 3 * fine * 10.power(max(-shift, 0))
+}
+
+// Floats would put some gaps of exactly 3, such as from 2.1 to 0.7, on the wrong side.
+fn is_wide(coarse_um: F64, fine_um: F64) -> Bool {
+  claim result == (excess(coarse_um, fine_um) > 0)
+
+  (coarse, coarse_exponent) = coarse_um.decimal_digits() else panic("an opening is finite")
+  (fine, fine_exponent) = fine_um.decimal_digits() else panic("an opening is finite")
+  shift = coarse_exponent - fine_exponent
+  times_ten_to(coarse, max(shift, 0)).compare(times_ten_to(3 * fine, max(-shift, 0))) > 0
+}
+
+// Returns a line for each sieve that has a target and is under a wide gap, from coarse to fine.
+pub fn cautions(sieves: Sieves, targets: [Target]) -> Text {
+  claim every target in targets {
+    if is_under_wide_gap(sieves, target.sieve) { result.contains(caution(sieves[target.sieve])) }
+  }
+
+  var lines = ""
+  for sieve in 1..sieves.size {
+    invariant every target in targets {
+      if target.sieve < sieve and is_under_wide_gap(sieves, target.sieve) {
+        lines.contains(caution(sieves[target.sieve]))
+      }
+    }
+
+    if targets.any(target => target.sieve == sieve) and is_wide(sieves[sieve - 1], sieves[sieve]) {
+      lines.add(caution(sieves[sieve]))
+    }
+  }
+
+  lines
 }
 
 pub fn caution(opening_um: F64) -> Text {

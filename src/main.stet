@@ -100,6 +100,7 @@ fn study(results: Lab, settings: Grid, options: Options) -> Study {
   var summary = report.headline(plant, picks, counts) + report.tally(counts, settings.size)
   if swept.job.has_drift() { summary += drift_report.summary(swept, counts) }
   if picks.first() is some(best) { summary += report.cautions(swept, best, results.surveys) }
+  summary += gaps.cautions(results.sieves, results.targets)
   summary += fit_report.cautions(plant, checks)
 
   var sections: List<Text> = [summary]

@@ -2,7 +2,7 @@
 //
 // Floats would put some speeds that are exactly 10% away on the wrong side, so this works on the
 // digits of each survey's speed, of which there can be any number before or after the point.
-import big { Integer }
+import ./digits { times_ten_to }
 import ./grid { Amount }
 import ./lab { Survey }
 
@@ -35,17 +35,4 @@ fn compare(speed: Amount, percent: Int, surveyed_rpm: F64) -> Int {
   shift = exponent + 1
   limit = times_ten_to(digits, max(shift, 0)).mul_int(percent)
   times_ten_to(speed.units, max(-shift, 0)).compare(limit)
-}
-
-fn times_ten_to(number: Int, power: Size) -> Integer {
-  claim result.value() == number * 10.power(power)
-
-  var product = Integer.from_int(number)
-  for done in 0..power {
-    invariant product.value() == number * 10.power(done)
-
-    product = product.mul_int(10)
-  }
-
-  product
 }
