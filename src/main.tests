@@ -689,3 +689,23 @@ test "a gap is measured on the digits that were written" with scenarios {
     expect GappedLab { ..exact, gaps: [:just_over_thrice; 3] }.check_cautions() == 3
   })
 }
+
+const unlike_powers: Str = embed "../test/unlike_powers.json"
+const unlike_powers_report: Str = embed "../test/reports/unlike_powers.txt"
+
+test "surveys at unlike mill powers are averaged with a caution" with scenarios {
+  with_tool(() => {
+    expect run_on(unlike_powers, "--feed 80:100:1 --speed 900:1300:50 --best 1")
+      == CommandResult { exit_code: 0, stdout: unlike_powers_report }
+  })
+}
+
+const unlike_clinkers: Str = embed "../test/unlike_clinkers.json"
+const unlike_clinkers_report: Str = embed "../test/reports/unlike_clinkers.txt"
+
+test "surveys of unlike clinkers are averaged with a caution" with scenarios {
+  with_tool(() => {
+    expect run_on(unlike_clinkers, "--feed 90:110:1 --speed 900:1300:50 --best 1")
+      == CommandResult { exit_code: 0, stdout: unlike_clinkers_report }
+  })
+}
