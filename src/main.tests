@@ -619,6 +619,15 @@ test "a target under a wide gap in the sieves is met only with a caution" with s
   })
 }
 
+// Returns the cautions on a lab's file, which are the same with a recommendation as without one.
+fn cautions_either_way(lab_file: Str) -> List<Text> {
+  recommended = run_on(lab_file, "--feed 50 --speed 1000")
+  choked = run_on(lab_file, "--feed 9001 --speed 1000")
+  expect recommended.exit_code == 0 and choked.exit_code == 1
+  expect cautions_of(choked) == cautions_of(recommended)
+  cautions_of(recommended)
+}
+
 // How much wider a sieve is than the next finer one.
 type Gap = twice | just_under_thrice | thrice | just_over_thrice | tenfold
 
@@ -666,13 +675,7 @@ fn GappedLab.check_cautions(self) -> Int {
         + "so don't rely on that target."
     )
 
-  // The first feed rate is recommended, and the second chokes the mill.
-  for (feed, exit_code) in [(50, 0), (9001, 1)] {
-    ran = run_on(lab_file, "--feed {feed} --speed 1000")
-    expect Int(ran.exit_code) == exit_code
-    expect cautions_of(ran).filter(line => line.contains("sieve")) == expected
-  }
-
+  expect cautions_either_way(lab_file).filter(line => line.contains("sieve")) == expected
   expected.size
 }
 
@@ -707,5 +710,102 @@ test "surveys of unlike clinkers are averaged with a caution" with scenarios {
   with_tool(() => {
     expect run_on(unlike_clinkers, "--feed 90:110:1 --speed 900:1300:50 --best 1")
       == CommandResult { exit_code: 0, stdout: unlike_clinkers_report }
+  })
+}
+
+// How far one of a survey's figures is from the average, beside the limit for a caution.
+type Distance = nothing | just_within | at_limit | just_past
+data Deviation { size: Distance, is_below: Bool }
+
+fn Deviation.units(self, limit: Int) -> Int {
+  units = match @size {
+    :nothing => 0
+    :just_within => limit - 1
+    :at_limit => limit
+    :just_past => limit + 1
+  }
+
+  if @is_below { -units } else { units }
+}
+
+// Adds one more survey's, which brings the average back to where it was.
+fn balanced(deviations: [Deviation], limit: Int) -> List<Int> {
+  units = deviations.map(deviation => deviation.units(limit))
+  units + [-units.sum()]
+}
+
+data UnlikeSurvey { power: Deviation, at_90: Deviation, at_45: Deviation }
+
+// The averages are in kW and in tenths of a point.
+data UnlikeLab {
+  mill_kw: Int where 2000 <= it <= 6000,
+  at_90: Int where 260 <= it <= 400,
+  at_45: Int where 70 <= it <= 130,
+  surveys: List<UnlikeSurvey> where it.size <= 3,
+}
+
+// Compares the cautions on the averages with those that follow from whole numbers, and counts them.
+fn UnlikeLab.check_cautions(self, targeted: [Int]) -> Int {
+  power_limit = 2 * @mill_kw  // in hundredths of a kW
+  powers = balanced(@surveys.map(survey => survey.power), power_limit)
+  at_90 = balanced(@surveys.map(survey => survey.at_90), 20)
+  at_45 = balanced(@surveys.map(survey => survey.at_45), 20)
+
+  var surveys = List<Text>(), expected = List<Text>()
+  for i, power in powers {
+    drawn = 100 * @mill_kw + power
+    surveys.push("""
+      \{
+        "feed_tph": 98, "speed_rpm": 1000, "mill_kw": {F64(drawn) / 100.0}, "separator_kw": 399,
+        "clinker": [100, {F64(@at_90 + at_90[i]) / 10.0}, {F64(@at_45 + at_45[i]) / 10.0}],
+        "discharge": [100, 90.1, 72.2], "rejects": [100, 83.7, 55.7], "product": [100, 99.7, 96.2]
+      }
+      """)
+
+    if power.abs() > power_limit {
+      expected.push(
+        "survey {i + 1}'s mill drew {(drawn + 50) / 100} kW, "
+          + "but the settings were tried at {@mill_kw} kW."
+      )
+    }
+
+    if (targeted.has(90) and at_90[i].abs() > 20) or (targeted.has(45) and at_45[i].abs() > 20) {
+      expected.push(
+        "survey {i + 1}'s clinker differs from the average " + "that the settings were tried with."
+      )
+    }
+  }
+
+  targets = targeted.map(opening => `{ "min_passing": 0, "sieve_um": ` + "{opening} }")
+  lab_file = `{ "sieves_um": [25000, 90, 45], "capacity_tph": 9000, `
+    + "\"surveys\": [{surveys.join(", ")}], \"targets\": [{targets.join(", ")}] }"
+  expect cautions_either_way(lab_file).filter(line => line.contains("were tried")) == expected
+  expected.size
+}
+
+test "each survey that's unlike the average has its cautions, and no other does" (drawn: UnlikeLab)
+    with scenarios {
+  with_tool(
+    () => for targeted in [[25000, 25000], [90, 90], [25000, 45], [45, 90]] {
+      _ = drawn.check_cautions(targeted)
+    }
+  )
+}
+
+// As floats, the power and both sieve results are a little over their limits.
+test "surveys that are exactly 2% and 2 points from the average get no caution" with scenarios {
+  at_limit = Deviation { size: :at_limit, is_below: false }
+  just_past = Deviation { size: :just_past, is_below: false }
+  exact = UnlikeLab {
+    mill_kw: 3613,
+    at_90: 302,
+    at_45: 73,
+    surveys: [UnlikeSurvey { power: at_limit, at_90: at_limit, at_45: at_limit }],
+  }
+
+  past = UnlikeSurvey { power: just_past, at_90: just_past, at_45: just_past }
+  with_tool(() => {
+    expect exact.check_cautions([90, 45]) == 0
+    expect UnlikeLab { ..exact, surveys: [past] }.check_cautions([90, 45]) == 4
   })
 }
