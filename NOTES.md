@@ -24,7 +24,7 @@
 - A product that's exactly at a target's limit meets it. No margin is added, and the unrounded number decides.
 - A target is refused if its `min_passing` is above its `max_passing` as they're written, so 100 with 99.97 is refused.
 - Energy per ton counts the mill and the separator, and no fans or conveyors. The mill draws the same power at every load.
-- With several surveys, the sweep uses their average mill power and clinker.
+- A survey's distance from the average mill power or clinker, in percent or points, is rounded to 10 places before it's compared with its limit. So one that's exactly at the limit gets no caution.
 - The flow of rejects isn't measured. It's worked out from the sieve results of the discharge, the rejects and the product.
 - A survey is refused unless its product is finer than its clinker and its rejects, and its discharge is between its rejects and its product. So is a file with an unknown field, no survey or no target.
 - The 10% outside the surveyed speeds is worked out exactly, in decimals. A speed between two surveys is never outside them, however far apart they are.

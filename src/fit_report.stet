@@ -4,9 +4,16 @@ import ./plant { Plant }
 import ./replay { Replay }
 import ./report { number_table, percent }
 import ./separator { max_sharpness }
+import ./sieves
+import ./targets { Target }
 
 // How far a survey's separator power may be from the model's, as a share of its mill's power.
 const acceptable_power_miss = 0.02
+
+// How far a survey may be from the averages that the settings are tried with: its mill's power in
+// percent of that average, and its clinker in percentage points.
+const acceptable_power_spread = 2.0
+const acceptable_clinker_spread = 2.0
 
 pub data Checked { survey: Survey, replay: Replay? }
 
@@ -48,7 +55,8 @@ pub fn surveys(checks: [Checked]) -> Text {
 }
 
 // Returns a line for each reason to doubt the lab's file or the fit.
-pub fn cautions(plant: Plant, checks: [Checked]) -> Text {
+pub fn cautions(plant: Plant, checks: [Checked], targets: [Target]) -> Text {
+  clinker = sieves.percent_passing(plant.clinker)
   var lines = ""
   for index, check in checks {
     if not (check.replay is some(found) and found.is_good()) {
@@ -70,6 +78,18 @@ pub fn cautions(plant: Plant, checks: [Checked]) -> Text {
       lines.add("Caution: survey {index + 1}'s separator drew {drawn_kw.to_fixed(0)} kW, ")
       lines.add("but the model gives {model_kw.to_fixed(0)} kW.\n")
     }
+
+    mill_kw = check.survey.mill_kw
+    if is_beyond(100.0 * (mill_kw - plant.mill_kw) / plant.mill_kw, acceptable_power_spread) {
+      lines.add("Caution: survey {index + 1}'s mill drew {mill_kw.to_fixed(0)} kW, ")
+      lines.add("but the settings were tried at {plant.mill_kw.to_fixed(0)} kW.\n")
+    }
+
+    spreads = targets.map(target => check.survey.clinker[target.sieve] - clinker[target.sieve])
+    if spreads.any(spread => is_beyond(spread, acceptable_clinker_spread)) {
+      lines.add("Caution: survey {index + 1}'s clinker differs from the average ")
+      lines.add("that the settings were tried with.\n")
+    }
   }
 
   if plant.separator.sharpness == max_sharpness {
@@ -79,3 +99,6 @@ pub fn cautions(plant: Plant, checks: [Checked]) -> Text {
 
   lines
 }
+
+// A lab's round numbers are often exactly at a limit, where floats can put them a hair past it.
+fn is_beyond(spread: F64, limit: F64) -> Bool { spread.abs().round_to(10) > limit }

@@ -1,7 +1,7 @@
 import ./lab { Percent }
 import ./plant { Setting }
 import ./replay
-import ./samples { Variation, lab_of }
+import ./samples { Variation, cement, lab_of }
 import ./separator { Separator }
 
 const poor_fit = "Caution: the model fits survey 1 poorly, so don't rely on these results.\n"
@@ -15,7 +15,7 @@ fn exact_survey(plant: Plant, speed_rpm: F64 = 1000.0) -> Survey {
 
 fn cautions_on(plant: Plant, surveys: [Survey]) -> Text {
   checks = surveys.map(survey => Checked { survey, replay: replay.replay(plant, survey, 2000) })
-  cautions(plant, checks)
+  cautions(plant, checks, cement)
 }
 
 // Blends the discharge again, so that the true load is off by a percentage of the survey's own.
@@ -47,7 +47,7 @@ test "a replay that's over 5% from a survey's own load is poor, and is called so
 
     // The new blend can move a sieve result by over 2 points, so judge the load alone.
     check = Checked { survey, replay: replayed.map(found => Replay { ..found, worst_miss: 0.0 }) }
-    expect cautions(plant, [check]) == if is_poor { poor_fit } else { "" }
+    expect cautions(plant, [check], cement) == if is_poor { poor_fit } else { "" }
   }
 }
 
@@ -79,6 +79,11 @@ test "a separator's power is questioned if it's off by over 2% of that survey's 
         expected.add("Caution: survey {index + 1}'s separator drew {drawn_kw.round()} kW, ")
         expected.add("but the model gives {model_kw.round()} kW.\n")
       }
+
+      if (run.mill_kw - 3600).abs() > 72 {
+        expected.add("Caution: survey {index + 1}'s mill drew {run.mill_kw} kW, ")
+        expected.add("but the settings were tried at 3600 kW.\n")
+      }
     }
 
     expect cautions_on(plant, surveys) == expected
@@ -93,21 +98,26 @@ test "a survey that's exactly at the capacity, or exactly 2% off in power, gets 
     .ends_with("which is above its capacity.\n")
 }
 
-test "each survey has its fit, its capacity and its power in turn, and the sharpness comes last" {
+test "each survey has all of its cautions in turn, and the sharpness comes last" {
   works = samples.works()
   sharp = Separator { ..works.separator, sharpness: max_sharpness }
-  survey = Survey { ..exact_survey(works), separator_kw: 0.0 }
+  other_day = Plant { ..works, mill_kw: 3000.0, clinker: [0.6, 0.2, 0.05, 0.03, 0.01, 0.01, 0.1] }
+  survey = Survey { ..exact_survey(other_day), separator_kw: 0.0 }
   unsettled = Checked { survey, replay: none }
   load = survey.load_tph().to_fixed(1)
-  expect cautions(Plant { ..works, capacity_tph: 100.0, separator: sharp }, [unsettled, unsettled])
-    == """
-      Caution: the model fits survey 1 poorly, so don't rely on these results.
-      Caution: survey 1 put {load} t/h through the mill, which is above its capacity.
-      Caution: survey 1's separator drew 0 kW, but the model gives 200 kW.
-      Caution: the model fits survey 2 poorly, so don't rely on these results.
-      Caution: survey 2 put {load} t/h through the mill, which is above its capacity.
-      Caution: survey 2's separator drew 0 kW, but the model gives 200 kW.
-      Caution: the surveys don't show how sharp the separator is, so don't rely on speeds far from theirs.
+  fitted = Plant { ..works, capacity_tph: 100.0, separator: sharp }
+  expect cautions(fitted, [unsettled, unsettled], cement) == """
+    Caution: the model fits survey 1 poorly, so don't rely on these results.
+    Caution: survey 1 put {load} t/h through the mill, which is above its capacity.
+    Caution: survey 1's separator drew 0 kW, but the model gives 200 kW.
+    Caution: survey 1's mill drew 3000 kW, but the settings were tried at 3600 kW.
+    Caution: survey 1's clinker differs from the average that the settings were tried with.
+    Caution: the model fits survey 2 poorly, so don't rely on these results.
+    Caution: survey 2 put {load} t/h through the mill, which is above its capacity.
+    Caution: survey 2's separator drew 0 kW, but the model gives 200 kW.
+    Caution: survey 2's mill drew 3000 kW, but the settings were tried at 3600 kW.
+    Caution: survey 2's clinker differs from the average that the settings were tried with.
+    Caution: the surveys don't show how sharp the separator is, so don't rely on speeds far from theirs.
 
-      """
+    """
 }

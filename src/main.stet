@@ -101,7 +101,7 @@ fn study(results: Lab, settings: Grid, options: Options) -> Study {
   if swept.job.has_drift() { summary += drift_report.summary(swept, counts) }
   if picks.first() is some(best) { summary += report.cautions(swept, best, results.surveys) }
   summary += gaps.cautions(results.sieves, results.targets)
-  summary += fit_report.cautions(plant, checks)
+  summary += fit_report.cautions(plant, checks, results.targets)
 
   var sections: List<Text> = [summary]
   if picks.first() is some(best) {
