@@ -809,3 +809,22 @@ test "surveys that are exactly 2% and 2 points from the average get no caution" 
     expect UnlikeLab { ..exact, surveys: [past] }.check_cautions([90, 45]) == 4
   })
 }
+
+test "an option that takes one value is refused if it's repeated, even with the same value"
+    with scenarios {
+  option = each("--hardness-drift", "--cut-drift", "--best", "--max-passes")
+  with_tool(() => {
+    for again in ["{option} 5", "{option} 40", "{option}=5"] {
+      expect run_command("works.json {option} 5 --feed 95 --speed 1050 {again}")
+        == refusal("{option} was given twice (see --help)")
+    }
+  })
+}
+
+test "a second drift of 0 doesn't switch off the first" with scenarios {
+  with_tool(() => {
+    drifts = "--hardness-drift 5 --hardness-drift 0"
+    expect run_command("works.json --feed 80:125:5 --speed 700:1500:50 {drifts}")
+      == refusal("--hardness-drift was given twice (see --help)")
+  })
+}
