@@ -137,7 +137,7 @@ fn complain(exit_code: u8, message: Str) -> u8 {
 }
 
 fn main() -> u8 {
-  options = cli.read<Options>(program) catch e { return cli.report(e) }
+  options = cli.read<Options>(program, reject_repeats: true) catch e { return cli.report(e) }
   settings = Grid.new(options.feed, options.speed)
     else return complain(2, "--feed and --speed give too many settings to count")
   source = io.read(options.file.path()) catch e { return complain(2, "{e}") }
