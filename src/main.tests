@@ -828,3 +828,24 @@ test "a second drift of 0 doesn't switch off the first" with scenarios {
       == refusal("--hardness-drift was given twice (see --help)")
   })
 }
+
+const too_few_passes_report: Str = embed "../test/reports/too_few_passes.txt"
+
+test "if nothing holds for want of one more pass, it suggests more" with scenarios {
+  options = "works.json --feed 85 --feed 125 --speed 1050 --hardness-drift 5"
+  with_tool(() => {
+    expect run_command("{options} --max-passes 28")
+      == CommandResult { exit_code: 1, stdout: too_few_passes_report }
+    expect run_command("{options} --max-passes 29").stdout.starts_with("Recommended: 85 t/h")
+  })
+}
+
+const several_cautions: Str = embed "../test/several_cautions.json"
+const several_cautions_report: Str = embed "../test/reports/several_cautions.txt"
+
+test "the caution on passes comes before those on gaps, and then come the surveys'" with scenarios {
+  with_tool(() => {
+    expect run_on(several_cautions, "--feed 90:110:10 --speed 900:1100:100 --max-passes 25")
+      == CommandResult { exit_code: 1, stdout: several_cautions_report }
+  })
+}
