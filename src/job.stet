@@ -33,6 +33,20 @@ pub spec fn Job.holds_at(self, point: Point) -> Bool {
   }
 }
 
+// Circulated alone, it's unresolved as fitted, or else it's on target as fitted, and nothing but an
+// unresolved condition keeps it from holding.
+pub spec fn Job.needs_passes_at(self, point: Point) -> Bool {
+  as_fitted = @ending_at(point).verdict(@targets)
+  as_fitted is :unresolved
+    or (as_fitted is :on_target and not @holds_at(point) and every condition in @conditions {
+      @under(condition).ending_at(point).verdict(@targets) is :on_target | :unresolved
+    })
+}
+
+pub spec fn Job.needs_passes(self) -> Bool {
+  any index in 0..@grid.size { @needs_passes_at(@grid.point(index)) }
+}
+
 pub spec fn Job.ending_at(self, point: Point) -> model.Ending {
   model.trial(@circuit, point.setting()).ending(0, @max_passes)
 }

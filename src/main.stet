@@ -81,6 +81,11 @@ fn study(results: Lab, settings: Grid, options: Options) -> Study {
     }
   }
 
+  // Nobody is told that nothing works, without a caution, if the passes may have been too few.
+  claim if not result.has_recommendation and result.swept.job.needs_passes() {
+    result.text.contains(report.passes_caution)
+  }
+
   plant = fit.fit_plant(results)
   swept = sweep.run(Job {
     circuit: Circuit.new(plant),

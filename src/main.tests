@@ -849,3 +849,26 @@ test "the caution on passes comes before those on gaps, and then come the survey
       == CommandResult { exit_code: 1, stdout: several_cautions_report }
   })
 }
+
+// A small grid on the example, with about as many passes as its settings need.
+data ShortRun {
+  first_feed: Int where 75 <= it <= 100,
+  first_speed: Int where 900 <= it <= 1200,
+  max_passes: Int where 15 <= it <= 40,
+}
+
+test "if more passes would give a recommendation, the report always suggests them" (run: ShortRun)
+    with scenarios {
+  feeds = "--feed {run.first_feed}:{run.first_feed + 30}:15"
+  speeds = "--speed {run.first_speed}:{run.first_speed + 100}:100"
+  with_tool(
+    () => for drift in ["", "--hardness-drift 5", "--hardness-drift 2 --cut-drift 6"] {
+      short = run_command("works.json {feeds} {speeds} {drift} --max-passes {run.max_passes}")
+      long = run_command("works.json {feeds} {speeds} {drift}")
+      if short.exit_code == 1 and long.exit_code == 0 {
+        expect cautions_of(short)
+          == ["a setting is unresolved, and may work with more --max-passes."]
+      }
+    }
+  )
+}

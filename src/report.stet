@@ -61,6 +61,9 @@ pub fn cautions(swept: Sweep, best: Pick, surveys: [Survey]) -> Text {
   lines
 }
 
+pub const passes_caution =
+  "Caution: a setting is unresolved, and may work with more --max-passes.\n"
+
 pub fn best_settings(plant: Plant, picks: [Pick]) -> Text {
   var rows: List<List<Text>> = [
     ["feed t/h", "rpm", "kWh/t", "mill load t/h", "of capacity", "circulating load"],
