@@ -104,7 +104,12 @@ fn study(results: Lab, settings: Grid, options: Options) -> Study {
   counts = swept.counts()
   var summary = report.headline(plant, picks, counts) + report.tally(counts, settings.size)
   if swept.job.has_drift() { summary += drift_report.summary(swept, counts) }
-  if picks.first() is some(best) { summary += report.cautions(swept, best, results.surveys) }
+  if picks.first() is some(best) {
+    summary += report.cautions(swept, best, results.surveys)
+  } else if swept.needs_passes() {
+    summary += report.passes_caution
+  }
+
   summary += gaps.cautions(results.sieves, results.targets)
   summary += fit_report.cautions(plant, checks, results.targets)
 

@@ -840,6 +840,18 @@ test "if nothing holds for want of one more pass, it suggests more" with scenari
   })
 }
 
+test "more passes aren't suggested if every setting has failed for good" with scenarios {
+  options = "works.json --feed 88 --feed 125 --speed 950 --hardness-drift 5 --max-passes 26"
+  with_tool(() => {
+    expect cautions_of(run_command(options))
+      == ["a setting is unresolved, and may work with more --max-passes."]
+
+    // Now 88 t/h is off target in one condition, though it's still unresolved in another.
+    ran = run_command("{options} --cut-drift 3")
+    expect ran.exit_code == 1 and cautions_of(ran).is_empty()
+  })
+}
+
 const several_cautions: Str = embed "../test/several_cautions.json"
 const several_cautions_report: Str = embed "../test/reports/several_cautions.txt"
 

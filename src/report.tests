@@ -76,6 +76,9 @@ fn Search.check_cautions(self, drift: Drift = Drift {}) -> Int {
     conditions: drift.conditions(samples.works()),
   })
 
+  expect swept.needs_passes()
+    == feeds.any(tph => speeds.any(rpm => needs_passes(verdicts_at(swept.job, tph, rpm))))
+
   [best] = swept.best(1) else return 0
   (feed, speed) = (best.point.feed_tph.to_int(:down), best.point.speed_rpm.to_int(:down))
   above = feeds.filter(other => other > feed)

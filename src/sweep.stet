@@ -155,6 +155,25 @@ pub fn Sweep.fragile_best(self) -> Point? {
   if @standings.at(index).is_fragile() { @job.grid.point(index) } else { none }
 }
 
+// With more passes, some setting that doesn't hold might turn out to.
+pub fn Sweep.needs_passes(self) -> Bool {
+  claim result == @job.needs_passes()
+
+  prove every index in 0..@job.grid.size {
+    @standings.list()[index].is_undecided() == @job.needs_passes_at(@job.grid.point(index))
+  } by {
+    undecided_as_alone(self, index)
+  }
+
+  not @standings.find_first(1, standing => standing.is_undecided()).is_empty()
+}
+
+proof fn undecided_as_alone(swept: Sweep, index: Int) {
+  require 0 <= index < swept.job.grid.size
+  claim swept.standings.list()[index].is_undecided()
+    == swept.job.needs_passes_at(swept.job.grid.point(index))
+}
+
 // No output is lost: a setting that would hold alone is never better than the recommended.
 pub proof fn nothing_better_is_missed(swept: Sweep, index: Int, limit: Int) {
   require 0 <= index < swept.job.grid.size, limit >= 1
