@@ -884,3 +884,10 @@ test "if more passes would give a recommendation, the report always suggests the
     }
   )
 }
+
+test "a survey at an absurd speed is refused, and doesn't give NaN kW" with scenarios {
+  with_tool(() => {
+    expect run_changed("1150", "1e+120", "--feed 95 --speed 1050")
+      == refusal(`"surveys[1].speed_rpm": must be from 0.001 to 1,000,000`)
+  })
+}
