@@ -891,3 +891,71 @@ test "a survey at an absurd speed is refused, and doesn't give NaN kW" with scen
       == refusal(`"surveys[1].speed_rpm": must be from 0.001 to 1,000,000`)
   })
 }
+
+// A survey's figures, with their values in each of the example's surveys.
+table Figure   | first: Str | second: Str | least: F64 {
+  feed_tph     | "105"      | "92"        | 0.001
+  speed_rpm    | "900"      | "1150"      | 0.001
+  mill_kw      | "3620"     | "3580"      | 0.001
+  separator_kw | "140"      | "292"       | 0.0
+}
+
+fn Figure.set(self, lab_file: Str, survey: Int, value: F64) -> Text {
+  part = `"` + @name + `": ` + (if survey == 0 { @first } else { @second }) + ","
+  expect lab_file.contains(part)
+  lab_file.replace(part, `"` + @name + `": ` + "{value},")
+}
+
+fn expect_whole_report(ran: CommandResult) {
+  expect ran.stderr == "" and ran.stdout.contains("Tried 1 setting: ")
+  expect ran.exit_code == if ran.stdout.starts_with("Recommended") { 0 } else { 1 }
+  expect not ran.stdout.contains("NaN") and not ran.stdout.contains("Infinity")
+}
+
+fn Figure.check(self, survey: Int, value: F64) {
+  ran = run_on(@set(works, survey, value), "--feed 95 --speed 1050")
+  if @least <= value <= 1e6 {
+    expect_whole_report(ran)
+  } else {
+    field = `"surveys[` + "{survey}].{@name}" + `"`
+    expect ran == refusal("{field}: must be from {@least} to 1,000,000")
+  }
+}
+
+type Exponent = Int where -323 <= it <= 308
+
+test "a survey's figure of any size is refused by its name, or gives a report without NaN" (
+  exponent: Exponent,
+) with scenarios {
+  with_tool(
+    () => for figure in Figure.all {
+      for survey in 0..2 { figure.check(survey, 10.0.pow(F64(exponent))) }
+    }
+  )
+}
+
+test "a survey's figure can be at either of its limits, but not past it" with scenarios {
+  figure = each(Figure.all)
+  with_tool(() => {
+    for value in [-1.0, -5e-324, 0.0, 5e-324, 0.000_999_999, 0.001, 1e6, 1_000_000.001, 1.7e308] {
+      figure.check(0, value)
+    }
+  })
+}
+
+type Extreme = least | usual | most
+
+test "no mix of figures at their limits gives NaN" (surveys: [[Extreme; 4]; 2]) with scenarios {
+  var lab_file: Text = works
+  for survey, extremes in surveys {
+    for figure in Figure.all {
+      match extremes[Int(figure)] {
+        :least => lab_file = figure.set(lab_file, survey, figure.least)
+        :usual => {}
+        :most => lab_file = figure.set(lab_file, survey, 1e6)
+      }
+    }
+  }
+
+  with_tool(() => expect_whole_report(run_on(lab_file, "--feed 95 --speed 1050")))
+}
