@@ -14,12 +14,15 @@ pub type Passing = List<Percent>
   where it.size > 0 and it[0] == 100.0, "must start at 100, since the first sieve is the top size",
     every i in 1..it.size { it[i] <= it[i - 1] }, "can't rise from one sieve to a finer one"
 
+// A feed rate, a speed or a power. The fit cubes a ratio of two of these, which mustn't overflow.
+pub type Reading = F64 where 0.001 <= it <= 1e6, "must be from 0.001 to 1,000,000"
+
 // Samples from around the loop, taken while it ran steadily.
 pub data Survey {
-  feed_tph: Positive,
-  speed_rpm: Positive,
-  mill_kw: Positive,
-  separator_kw: F64 where it >= 0.0 and it.is_finite(), "can't be negative",
+  feed_tph: Reading,
+  speed_rpm: Reading,
+  mill_kw: Reading,
+  separator_kw: F64 where 0.0 <= it <= 1e6, "must be from 0 to 1,000,000",
   clinker: Passing,
   discharge: Passing,
   rejects: Passing,

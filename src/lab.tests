@@ -32,7 +32,7 @@ test "a survey's rejects follow from its sieve results" {
 test "numbers that make no sense are refused" {
   expect complaint("400", each("0", "-1")) == `"capacity_tph": must be above zero`
   expect complaint("400", each("1e999", `"NaN"`, `"Infinity"`)).starts_with(`"capacity_tph": `)
-  expect complaint("150", "-1") == `"surveys[0].separator_kw": can't be negative`
+  expect complaint("150", "-1") == `"surveys[0].separator_kw": must be from 0 to 1,000,000`
   expect complaint("1000, 90", "90, 1000") == `"sieves_um": must run from coarse to fine`
   expect complaint("5, 2", "5, -2") == `"surveys[0].clinker[2]": must be from 0 to 100`
 }

@@ -123,22 +123,15 @@ test "it says when a higher output may have been missed" with scenarios {
   })
 }
 
-table Field | name_and_value: Str   | key: Str {
-  capacity  | `"capacity_tph": 240` | "capacity_tph"
-  feed      | `"feed_tph": 105`     | "feed_tph"
-  speed     | `"speed_rpm": 900`    | "speed_rpm"
-  mill      | `"mill_kw": 3620`     | "mill_kw"
-  separator | `"separator_kw": 140` | "separator_kw"
+fn expect_whole_report(ran: CommandResult) {
+  expect ran.stderr == "" and ran.stdout.contains("Tried 1 setting: ")
+  expect ran.exit_code == if ran.stdout.starts_with("Recommended") { 0 } else { 1 }
+  expect not ran.stdout.contains("NaN") and not ran.stdout.contains("Infinity")
 }
 
-test "an absurd number still gives a whole report" with scenarios {
-  field = each(Field.all)
-  absurd = `"` + field.key + `": ` + each("5e-324", "1.7e308")
-  with_tool(() => {
-    ran = run_changed(field.name_and_value, absurd, "--feed 95 --speed 1050")
-    expect ran.stderr == "" and ran.stdout.contains("Tried 1 setting: ")
-    expect ran.exit_code == if ran.stdout.starts_with("Recommended") { 0 } else { 1 }
-  })
+test "an absurd capacity still gives a whole report" with scenarios {
+  absurd = each(": 5e-324", ": 1.7e308")
+  with_tool(() => expect_whole_report(run_changed(": 240", absurd, "--feed 95 --speed 1050")))
 }
 
 // Two runs at nearly one speed, on just three sieves. The separator that they were simulated with
@@ -904,12 +897,6 @@ fn Figure.set(self, lab_file: Str, survey: Int, value: F64) -> Text {
   part = `"` + @name + `": ` + (if survey == 0 { @first } else { @second }) + ","
   expect lab_file.contains(part)
   lab_file.replace(part, `"` + @name + `": ` + "{value},")
-}
-
-fn expect_whole_report(ran: CommandResult) {
-  expect ran.stderr == "" and ran.stdout.contains("Tried 1 setting: ")
-  expect ran.exit_code == if ran.stdout.starts_with("Recommended") { 0 } else { 1 }
-  expect not ran.stdout.contains("NaN") and not ran.stdout.contains("Infinity")
 }
 
 fn Figure.check(self, survey: Int, value: F64) {
