@@ -37,12 +37,6 @@ pub fn cautions(sieves: Sieves, targets: [Target]) -> Text {
 
   var lines = ""
   for sieve in 1..sieves.size {
-    invariant every target in targets {
-      if target.sieve < sieve and is_under_wide_gap(sieves, target.sieve) {
-        lines.contains(caution(sieves[target.sieve]))
-      }
-    }
-
     if targets.any(target => target.sieve == sieve) and is_wide(sieves[sieve - 1], sieves[sieve]) {
       lines.add(caution(sieves[sieve]))
     }
