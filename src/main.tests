@@ -488,6 +488,15 @@ test "a range of finer steps can lie within a coarse one" with scenarios {
   })
 }
 
+const shared_values_report: Str = embed "../test/reports/shared_values.txt"
+
+test "a value that several ranges share is tried, counted and listed once" with scenarios {
+  with_tool(() => {
+    expect run_command("works.json --feed 80:125:5 --feed 94:96:0.5 --speed 700:1500:50 --best 2")
+      == CommandResult { exit_code: 0, stdout: shared_values_report }
+  })
+}
+
 const skipped_speeds_report: Str = embed "../test/reports/skipped_speeds.txt"
 
 test "the table joins speeds across a gap between ranges" with scenarios {
