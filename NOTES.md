@@ -1,7 +1,7 @@
 # Notes
 
 ## Open questions
-- The ticket on several ranges doesn't say what happens where they share a value, as `80:125:5` and `90:100:1` do. By rule 3, it's tried, counted and listed once. So there can be fewer settings than the ranges' sizes add up to.
+- Should the table of replays print `-` for a worst sieve miss that can't be worked out? It prints `NaN points` if the fitted model sends nothing back at a survey's speed. That has only been seen with absurd files, such as the example with survey 1 at 1,000,000 rpm, and with discharges of which a millionth and a hundredth are rejects. Such a survey is always called a poor fit. It's left because the ticket on warnings says that the report on accepted input mustn't change.
 
 ## Rules that must always hold
 1. Grains only ever move to the same or a smaller size class.

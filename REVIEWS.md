@@ -75,3 +75,6 @@ This lab has the example's two surveys, but no sieve between the top size and 90
 ### For the owner to decide
 8. **Surveys of different feeds are averaged with no caution,** as their powers are in question 1. A simulated mill was surveyed on raw clinker and on pre-ground feed, with 4% and 23% passing 90 um. On raw clinker, the recommended setting is at 105% of capacity, and misses its target by 1.1 points. Should clinkers that differ this much get a caution?
 9. **A survey's speed can be 100 rpm off with no caution, even with two surveys.** Type the example's 1150 as 1050, with `--feed 50:150:1 --speed 700:1500:10`. It recommends 99 t/h at 1070 rpm, which by the right file passes 90.59% where the target is 91%. Typed as 1250, the recommendation is at 103% of capacity. Are the limits for a poor fit tight enough?
+
+## Since those reviews
+The ticket "Five ways that I was misled without a warning" answered the bug with a caution, and questions 1, 5, 6 and 8 with cautions or a refusal. It left 2, 3, 4, 7 and 9 as they are.
