@@ -873,6 +873,7 @@ data ShortRun {
 
 test "if more passes would give a recommendation, the report always suggests them" (run: ShortRun)
     with scenarios {
+  set_time_limit(120s)
   feeds = "--feed {run.first_feed}:{run.first_feed + 30}:15"
   speeds = "--speed {run.first_speed}:{run.first_speed + 100}:100"
   with_tool(
