@@ -1,23 +1,14 @@
 # Notes
 
-## Open questions
-- Should the table of replays print `-` for a worst sieve miss that can't be worked out? It prints `NaN points` if the fitted model sends nothing back at a survey's speed. That has only been seen with absurd files, such as the example with survey 1 at 1,000,000 rpm, and with discharges of which a millionth and a hundredth are rejects. Such a survey is always called a poor fit. It's left because the ticket on warnings says that the report on accepted input mustn't change.
-
 ## Rules that must always hold
 1. Grains only ever move to the same or a smaller size class.
 2. Mass is conserved: a trip through the mill makes or loses none but by rounding, and the cement that leaves a settled circuit is within 0.01% of the clinker that's fed to it.
-3. Each setting is counted exactly once, as settled, overloaded or unresolved, however many ranges have its feed rate or its speed.
-4. Only a setting that holds is recommended: it settles within capacity and meets every sieve target, as fitted and in every condition of drift. No limit is loosened, except that a `min_passing` of 100 is taken as 99.95.
+3. Every feed rate of every range is tried with every speed of every range, and nothing else is tried. Each setting is counted exactly once as settled, overloaded or unresolved, however many ranges have it, and each that's on target is counted exactly once as holding or fragile.
+4. Only a setting that holds is recommended: it settles and meets every sieve target, as fitted and in every condition of drift. One that loads the mill beyond its capacity is never called settled, and no limit is loosened, except that a `min_passing` of 100 is taken as 99.95.
 5. No setting that holds has a higher output than the one that's recommended, or the same output at a lower speed.
-6. A setting that loads the mill beyond its capacity is never called settled.
-7. A setting's result, including whether it holds, doesn't depend on which other settings are tried beside it.
-8. A recommendation that's more than 10% outside the surveyed speeds always has its caution.
-9. A caution never changes a verdict, the recommendation or the exit code.
-10. Drift never changes the fit or a verdict as fitted.
-11. Each setting that's on target is counted exactly once, as holding or fragile.
-12. Every feed rate of every range is tried with every speed of every range, and nothing else is tried.
-13. The order in which the ranges are given never changes the report. It depends only on which values they have, so one range gives the same report whole as in pieces.
-14. A target whose next coarser sieve is over 3 times as wide always has its caution.
+6. An answer depends only on what it's about. A setting's result, including whether it holds, doesn't depend on which others are tried. The fit and the verdicts as fitted don't depend on drift. The report depends on which values the ranges have, and not on their order or how they're divided.
+7. A recommendation that's more than 10% outside the surveyed speeds always has its caution, and so does a target whose next coarser sieve is over 3 times as wide.
+8. A caution never changes a verdict, the recommendation or the exit code.
 
 ## Other rules
 - Among settings with the same output, the slowest separator is best, since it takes the least energy.
