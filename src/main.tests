@@ -2,9 +2,15 @@
 import server/scenarios { CommandResult, run_command, write_file }
 
 const works: Str = embed "../examples/works.json"
+const reports: [(Str, Str)] = embed "../test/reports/"
 
 fn with_tool(scene: fn()) {
   scenarios.run(main, autostart: false, files: [("works.json", works)], scene)
+}
+
+fn run_on(lab_file: Str, options: Str) -> CommandResult {
+  write_file("lab.json", lab_file)
+  run_command("lab.json {options}")
 }
 
 // Runs the command on the example, once a part of it has been replaced.
@@ -16,6 +22,19 @@ fn run_changed(part: Str, replacement: Str, options: Str) -> CommandResult {
 
 fn refusal(message: Str) -> CommandResult {
   CommandResult { exit_code: 2, stderr: "cement-mill: {message}\n" }
+}
+
+// A run that prints test/reports/NAME.txt, and nothing else.
+fn saved_report(name: Str, exit_code: u8 = 0) -> CommandResult {
+  saved = reports.first_where(((file, _)) => file == "{name}.txt") else panic("it isn't saved")
+  CommandResult { exit_code, stdout: saved.1 }
+}
+
+// A whole scene, in which one run has to print a saved report.
+fn expect_report(name: Str, options: Str, lab_file: Str = works, exit_code: u8 = 0) {
+  scenarios.run(main, autostart: false, files: [("lab.json", lab_file)], () => {
+    expect run_command("lab.json {options}") == saved_report(name, exit_code)
+  })
 }
 
 test "it recommends the highest feed that meets the targets, at the slowest speed" with scenarios {
@@ -186,40 +205,25 @@ fn run_with_no_residue(sieve_um: Int, options: Str) -> CommandResult {
   run_changed(last, last + `, { "min_passing": 100, "sieve_um": ` + "{sieve_um} }", options)
 }
 
-const no_residue_report: Str = embed "../test/reports/no_residue.txt"
-
 test "a target of 100% is met on a sieve where every survey read 100" with scenarios {
   with_tool(() => {
     expect run_with_no_residue(500, "--feed 80:125:5 --speed 700:1500:50 --best 2")
-      == CommandResult { exit_code: 0, stdout: no_residue_report }
+      == saved_report("no_residue")
   })
 }
-
-const narrow_miss_report: Str = embed "../test/reports/narrow_miss.txt"
 
 test "a miss that's too small to show in two places says so" with scenarios {
   with_tool(() => {
     expect run_with_no_residue(125, "--feed 95 --speed 1039.5")
-      == CommandResult { exit_code: 1, stdout: narrow_miss_report }
+      == saved_report("narrow_miss", exit_code: 1)
   })
-}
-
-fn run_on(lab_file: Str, options: Str) -> CommandResult {
-  write_file("lab.json", lab_file)
-  run_command("lab.json {options}")
 }
 
 const one_survey: Str = embed "../test/one_survey.json"
-const one_survey_report: Str = embed "../test/reports/one_survey.txt"
-const at_ten_percent_report: Str = embed "../test/reports/at_ten_percent.txt"
 
 test "a speed that's over 10% from the surveys is recommended with a caution" with scenarios {
-  with_tool(() => {
-    expect run_command("works.json --feed 80 --speed 810")
-      == CommandResult { exit_code: 0, stdout: at_ten_percent_report }
-    expect run_on(one_survey, "--feed 100:150:10 --speed 700:1300:100 --best 1")
-      == CommandResult { exit_code: 0, stdout: one_survey_report }
-  })
+  expect_report("at_ten_percent", "--feed 80 --speed 810")
+  expect_report("one_survey", "--feed 100:150:10 --speed 700:1300:100 --best 1", one_survey)
 }
 
 // A lab that got the same sieve results at each speed, and that accepts any settled setting.
@@ -270,21 +274,12 @@ test "10% is measured on the digits that were written" with scenarios {
   })
 }
 
-const slow_range_report: Str = embed "../test/reports/slow_range.txt"
-const fast_range_report: Str = embed "../test/reports/fast_range.txt"
-
 test "it says when the speeds that were tried may all be too slow" with scenarios {
-  with_tool(() => {
-    expect run_command("works.json --feed 82:90:2 --speed 600:900:10 --best 1")
-      == CommandResult { exit_code: 0, stdout: slow_range_report }
-  })
+  expect_report("slow_range", "--feed 82:90:2 --speed 600:900:10 --best 1")
 }
 
 test "it says when the speeds that were tried may all be too fast" with scenarios {
-  with_tool(() => {
-    expect run_command("works.json --feed 91:95:1 --speed 1300:1600:50 --best 1")
-      == CommandResult { exit_code: 0, stdout: fast_range_report }
-  })
+  expect_report("fast_range", "--feed 91:95:1 --speed 1300:1600:50 --best 1")
 }
 
 test "a recommendation's cautions come in order, and before the surveys'" with scenarios {
@@ -302,34 +297,26 @@ test "a recommendation's cautions come in order, and before the surveys'" with s
 }
 
 const wrong_loads: Str = embed "../test/wrong_loads.json"
-const wrong_loads_report: Str = embed "../test/reports/wrong_loads.txt"
 
 test "a fit that matches the sieves but not the mill's load is poor" with scenarios {
-  with_tool(() => {
-    expect run_on(wrong_loads, "--feed 140:180:10 --speed 700:1200:100 --best 1")
-      == CommandResult { exit_code: 0, stdout: wrong_loads_report }
-  })
+  expect_report("wrong_loads", "--feed 140:180:10 --speed 700:1200:100 --best 1", wrong_loads)
 }
-
-const mistyped_power_report: Str = embed "../test/reports/mistyped_power.txt"
 
 test "a mistyped separator power gets a caution, with or without a recommendation" with scenarios {
   with_tool(() => {
     ran = run_changed(": 140", ": 1400", "--feed 80:125:5 --speed 700:1500:50 --best 2")
-    expect ran == CommandResult { exit_code: 0, stdout: mistyped_power_report }
+    expect ran == saved_report("mistyped_power")
 
     choked = run_changed(": 140", ": 1400", "--feed 200 --speed 600:700:50")
     expect choked.exit_code == 1 and cautions_of(choked) == cautions_of(ran)
   })
 }
 
-const zero_drift_report: Str = embed "../test/reports/zero_drift.txt"
-
 test "with both drifts at 0, the report is as it is without them" with scenarios {
   with_tool(() => {
     for drift in ["", " --hardness-drift 0 --cut-drift 0"] {
       expect run_command("works.json --feed 80:110:5 --speed 800:1400:50 --best 3{drift}")
-        == CommandResult { exit_code: 0, stdout: zero_drift_report }
+        == saved_report("zero_drift")
     }
   })
 }
@@ -379,17 +366,10 @@ test "if nothing holds, the headline says whether anything was on target" with s
   })
 }
 
-const both_drifts_report: Str = embed "../test/reports/both_drifts.txt"
-
 test "with both drifts, it recommends a setting that holds in all four conditions" with scenarios {
-  with_tool(() => {
-    drift = "--hardness-drift 5 --cut-drift 3"
-    expect run_command("works.json --feed 80:110:5 --speed 800:1400:50 {drift} --best 3")
-      == CommandResult { exit_code: 0, stdout: both_drifts_report }
-  })
+  drift = "--hardness-drift 5 --cut-drift 3"
+  expect_report("both_drifts", "--feed 80:110:5 --speed 800:1400:50 {drift} --best 3")
 }
-
-const shared_sieve_report: Str = embed "../test/reports/shared_sieve.txt"
 
 test "the table of drift has each sieve with a target once, from coarse to fine" with scenarios {
   lab_file = works.cut_text(`"targets"`).0 + """
@@ -400,22 +380,13 @@ test "the table of drift has each sieve with a target once, from coarse to fine"
     ]}
     """
 
-  with_tool(() => {
-    expect run_on(lab_file, "--feed 90:102:2 --speed 950:1150:50 --hardness-drift 6.5 --best 2")
-      == CommandResult { exit_code: 0, stdout: shared_sieve_report }
-  })
+  options = "--feed 90:102:2 --speed 950:1150:50 --hardness-drift 6.5 --best 2"
+  expect_report("shared_sieve", options, lab_file)
 }
 
-const fragile_setting_report: Str = embed "../test/reports/fragile_setting.txt"
-const narrow_drift_miss_report: Str = embed "../test/reports/narrow_drift_miss.txt"
-
 test "a single setting that doesn't hold is shown in each condition" with scenarios {
-  with_tool(() => {
-    expect run_command("works.json --feed 99 --speed 1150 --cut-drift 4")
-      == CommandResult { exit_code: 1, stdout: fragile_setting_report }
-    expect run_command("works.json --feed 98.5 --speed 1104.5 --cut-drift 4")
-      == CommandResult { exit_code: 1, stdout: narrow_drift_miss_report }
-  })
+  expect_report("fragile_setting", "--feed 99 --speed 1150 --cut-drift 4", exit_code: 1)
+  expect_report("narrow_drift_miss", "--feed 98.5 --speed 1104.5 --cut-drift 4", exit_code: 1)
 }
 
 test "a single setting that chokes as fitted isn't shown, though it settles if soft"
@@ -427,24 +398,14 @@ test "a single setting that chokes as fitted isn't shown, though it settles if s
   })
 }
 
-const unresolved_drift_report: Str = embed "../test/reports/unresolved_drift.txt"
-
 test "a higher feed rate that's only unresolved under drift gets the caution" with scenarios {
-  with_tool(() => {
-    options = "--hardness-drift 5 --best 1 --max-passes 24"
-    expect run_command("works.json --feed 75:85:5 --speed 900:950:50 {options}")
-      == CommandResult { exit_code: 0, stdout: unresolved_drift_report }
-  })
+  options = "--hardness-drift 5 --best 1 --max-passes 24"
+  expect_report("unresolved_drift", "--feed 75:85:5 --speed 900:950:50 {options}")
 }
 
-const slow_range_drift_report: Str = embed "../test/reports/slow_range_drift.txt"
-
 test "a higher feed rate that always settles suggests a faster separator" with scenarios {
-  with_tool(() => {
-    options = "--hardness-drift 4 --cut-drift 0 --best 1"
-    expect run_command("works.json --feed 83:95:2 --speed 900:1000:50 {options}")
-      == CommandResult { exit_code: 0, stdout: slow_range_drift_report }
-  })
+  options = "--hardness-drift 4 --cut-drift 0 --best 1"
+  expect_report("slow_range_drift", "--feed 83:95:2 --speed 900:1000:50 {options}")
 }
 
 fn cautions_with(options: Str) -> List<Text> {
@@ -479,80 +440,44 @@ test "more passes aren't suggested for a setting that's off target in another co
   })
 }
 
-const finer_feeds_report: Str = embed "../test/reports/finer_feeds.txt"
-
 test "a range of finer steps can lie within a coarse one" with scenarios {
-  with_tool(() => {
-    expect run_command("works.json --feed 80:125:5 --feed 96:99:1 --speed 700:1500:50 --best 3")
-      == CommandResult { exit_code: 0, stdout: finer_feeds_report }
-  })
+  expect_report("finer_feeds", "--feed 80:125:5 --feed 96:99:1 --speed 700:1500:50 --best 3")
 }
-
-const shared_values_report: Str = embed "../test/reports/shared_values.txt"
 
 test "a value that several ranges share is tried, counted and listed once" with scenarios {
-  with_tool(() => {
-    expect run_command("works.json --feed 80:125:5 --feed 94:96:0.5 --speed 700:1500:50 --best 2")
-      == CommandResult { exit_code: 0, stdout: shared_values_report }
-  })
+  expect_report("shared_values", "--feed 80:125:5 --feed 94:96:0.5 --speed 700:1500:50 --best 2")
 }
-
-const skipped_speeds_report: Str = embed "../test/reports/skipped_speeds.txt"
 
 test "the table joins speeds across a gap between ranges" with scenarios {
-  with_tool(() => {
-    options = "--speed 1200:1400:50 --feed 90:100:2 --speed 800:1000:50 --best 2"
-    expect run_command("works.json {options}")
-      == CommandResult { exit_code: 0, stdout: skipped_speeds_report }
-  })
+  options = "--speed 1200:1400:50 --feed 90:100:2 --speed 800:1000:50 --best 2"
+  expect_report("skipped_speeds", options)
 }
-
-const single_numbers_report: Str = embed "../test/reports/single_numbers.txt"
 
 test "single numbers can come in any order" with scenarios {
-  with_tool(() => {
-    expect run_command("works.json --feed 92 --feed 105 --feed 85 --speed 1150 --speed 900")
-      == CommandResult { exit_code: 0, stdout: single_numbers_report }
-  })
+  expect_report("single_numbers", "--feed 92 --feed 105 --feed 85 --speed 1150 --speed 900")
 }
-
-const falling_ranges_report: Str = embed "../test/reports/falling_ranges.txt"
 
 test "the highest feed rate and the slowest speed are those of all the ranges" with scenarios {
-  with_tool(() => {
-    options = "--feed 88:94:2 --feed 70:80:5 --speed 1200:1300:50 --speed 1100:1190:50 --best 4"
-    expect run_command("works.json {options}")
-      == CommandResult { exit_code: 0, stdout: falling_ranges_report }
-  })
+  options = "--feed 88:94:2 --feed 70:80:5 --speed 1200:1300:50 --speed 1100:1190:50 --best 4"
+  expect_report("falling_ranges", options)
 }
-
-const ranges_under_drift_report: Str = embed "../test/reports/ranges_under_drift.txt"
 
 test "several ranges give one report under drift too" with scenarios {
-  with_tool(() => {
-    ranges = "--feed 85:100:5 --feed 92:94:1 --speed 1000:1200:100 --speed 1125:1175:25"
-    expect run_command("works.json {ranges} --hardness-drift 5 --cut-drift 3 --best 2")
-      == CommandResult { exit_code: 0, stdout: ranges_under_drift_report }
-  })
+  ranges = "--feed 85:100:5 --feed 92:94:1 --speed 1000:1200:100 --speed 1125:1175:25"
+  expect_report("ranges_under_drift", "{ranges} --hardness-drift 5 --cut-drift 3 --best 2")
 }
-
-const short_of_the_end_report: Str = embed "../test/reports/short_of_the_end.txt"
 
 test "the fastest speed is the highest step of any range" with scenarios {
-  with_tool(() => {
-    options = "--feed 90:96:3 --feed 80:84:2 --speed 950:1040:50 --speed 800:900:50 --best 1"
-    expect run_command("works.json {options}")
-      == CommandResult { exit_code: 0, stdout: short_of_the_end_report }
-  })
+  options = "--feed 90:96:3 --feed 80:84:2 --speed 950:1040:50 --speed 800:900:50 --best 1"
+  expect_report("short_of_the_end", options)
 }
 
-const ranges_miss_report: Str = embed "../test/reports/ranges_miss.txt"
-
 test "several ranges can all miss" with scenarios {
-  with_tool(() => {
-    expect run_command("works.json --feed 110:130:10 --feed 105 --speed 900 --speed 1100")
-      == CommandResult { exit_code: 1, stdout: ranges_miss_report }
-  })
+  expect_report(
+    "ranges_miss",
+    "--feed 110:130:10 --feed 105 --speed 900 --speed 1100",
+    exit_code: 1,
+  )
 }
 
 test "any bad range is refused by its option's name, and so is a missing one" with scenarios {
@@ -611,14 +536,10 @@ test "the help says that the ranges can be repeated" with scenarios {
 }
 
 const wide_gap: Str = embed "../test/wide_gap.json"
-const wide_gap_report: Str = embed "../test/reports/wide_gap.txt"
 
 // The lab measured 98.5% at this very setting, and the target is 99.5%.
 test "a target under a wide gap in the sieves is met only with a caution" with scenarios {
-  with_tool(() => {
-    expect run_on(wide_gap, "--feed 105 --speed 900")
-      == CommandResult { exit_code: 0, stdout: wide_gap_report }
-  })
+  expect_report("wide_gap", "--feed 105 --speed 900", wide_gap)
 }
 
 // Returns the cautions on a lab's file, which are the same with a recommendation as without one.
@@ -696,23 +617,15 @@ test "a gap is measured on the digits that were written" with scenarios {
 }
 
 const unlike_powers: Str = embed "../test/unlike_powers.json"
-const unlike_powers_report: Str = embed "../test/reports/unlike_powers.txt"
 
 test "surveys at unlike mill powers are averaged with a caution" with scenarios {
-  with_tool(() => {
-    expect run_on(unlike_powers, "--feed 80:100:1 --speed 900:1300:50 --best 1")
-      == CommandResult { exit_code: 0, stdout: unlike_powers_report }
-  })
+  expect_report("unlike_powers", "--feed 80:100:1 --speed 900:1300:50 --best 1", unlike_powers)
 }
 
 const unlike_clinkers: Str = embed "../test/unlike_clinkers.json"
-const unlike_clinkers_report: Str = embed "../test/reports/unlike_clinkers.txt"
 
 test "surveys of unlike clinkers are averaged with a caution" with scenarios {
-  with_tool(() => {
-    expect run_on(unlike_clinkers, "--feed 90:110:1 --speed 900:1300:50 --best 1")
-      == CommandResult { exit_code: 0, stdout: unlike_clinkers_report }
-  })
+  expect_report("unlike_clinkers", "--feed 90:110:1 --speed 900:1300:50 --best 1", unlike_clinkers)
 }
 
 // How far one of a survey's figures is from the average, beside the limit for a caution.
@@ -831,13 +744,10 @@ test "a second drift of 0 doesn't switch off the first" with scenarios {
   })
 }
 
-const too_few_passes_report: Str = embed "../test/reports/too_few_passes.txt"
-
 test "if nothing holds for want of one more pass, it suggests more" with scenarios {
   options = "works.json --feed 85 --feed 125 --speed 1050 --hardness-drift 5"
   with_tool(() => {
-    expect run_command("{options} --max-passes 28")
-      == CommandResult { exit_code: 1, stdout: too_few_passes_report }
+    expect run_command("{options} --max-passes 28") == saved_report("too_few_passes", exit_code: 1)
     expect run_command("{options} --max-passes 29").stdout.starts_with("Recommended: 85 t/h")
   })
 }
@@ -855,13 +765,14 @@ test "more passes aren't suggested if every setting has failed for good" with sc
 }
 
 const several_cautions: Str = embed "../test/several_cautions.json"
-const several_cautions_report: Str = embed "../test/reports/several_cautions.txt"
 
 test "the caution on passes comes before those on gaps, and then come the surveys'" with scenarios {
-  with_tool(() => {
-    expect run_on(several_cautions, "--feed 90:110:10 --speed 900:1100:100 --max-passes 25")
-      == CommandResult { exit_code: 1, stdout: several_cautions_report }
-  })
+  expect_report(
+    "several_cautions",
+    "--feed 90:110:10 --speed 900:1100:100 --max-passes 25",
+    several_cautions,
+    exit_code: 1,
+  )
 }
 
 // A small grid on the example, with about as many passes as its settings need.
