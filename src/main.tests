@@ -20,6 +20,11 @@ fn run_changed(part: Str, replacement: Str, options: Str) -> CommandResult {
   run_command("changed.json {options}")
 }
 
+// Returns the example with other targets in place of its own.
+fn works_with_targets(targets: Str) -> Text {
+  works.cut_text(`"targets"`).0 + `"targets": [` + targets + "] }"
+}
+
 fn refusal(message: Str) -> CommandResult {
   CommandResult { exit_code: 2, stderr: "cement-mill: {message}\n" }
 }
@@ -91,6 +96,10 @@ test "a setting that hasn't settled has no size distribution" with scenarios {
   })
 }
 
+test "the surveys are replayed in full, however few passes the settings get" with scenarios {
+  expect_report("choked_setting", "--feed 200 --speed 1050 --max-passes 3", exit_code: 1)
+}
+
 test "bad input is refused with a reason" with scenarios {
   with_tool(() => {
     expect run_command("x --feed 95 --speed 1050") == refusal(`"x": no such file or folder`)
@@ -102,6 +111,13 @@ test "bad input is refused with a reason" with scenarios {
       ran = run_command("works.json {options}")
       expect ran.exit_code == 2 and ran.stdout == ""
     }
+  })
+}
+
+test "a target on a sieve that the lab hasn't listed is refused" with scenarios {
+  with_tool(() => {
+    expect run_changed(`"sieve_um": 45`, `"sieve_um": 40`, "--feed 95 --speed 1050")
+      == refusal(`"targets[1]": 40 isn't one of sieves_um`)
   })
 }
 
@@ -197,6 +213,13 @@ test "it warns if the separator's sharpness had to be held at its limit" with sc
       "the surveys don't show how sharp the separator is, so don't rely on speeds far from theirs.",
     ]
   })
+}
+
+const sharp_separator: Str = embed "../test/sharp_separator.json"
+
+test "a sharpness that's held at its limit can be the only caution" with scenarios {
+  options = "--feed 60:140:10 --speed 1100:1300:50 --best 1"
+  expect_report("sharp_separator", options, sharp_separator)
 }
 
 // Runs the command on the example, with one more target: that all of the cement passes a sieve.
@@ -296,10 +319,23 @@ test "a recommendation's cautions come in order, and before the surveys'" with s
   })
 }
 
+const cautions_in_order: Str = embed "../test/cautions_in_order.json"
+
+test "a recommendation's cautions come before a gap's, and then come each survey's" with scenarios {
+  options = "--feed 70:110:10 --speed 790:800:10 --max-passes 22 --best 1"
+  expect_report("cautions_in_order", options, cautions_in_order)
+}
+
 const wrong_loads: Str = embed "../test/wrong_loads.json"
 
 test "a fit that matches the sieves but not the mill's load is poor" with scenarios {
   expect_report("wrong_loads", "--feed 140:180:10 --speed 700:1200:100 --best 1", wrong_loads)
+}
+
+const unsettled_replay: Str = embed "../test/unsettled_replay.json"
+
+test "a survey that doesn't settle when it's replayed is a poor fit" with scenarios {
+  expect_report("unsettled_replay", "--feed 92 --speed 1150", unsettled_replay, exit_code: 1)
 }
 
 test "a mistyped separator power gets a caution, with or without a recommendation" with scenarios {
@@ -372,13 +408,11 @@ test "with both drifts, it recommends a setting that holds in all four condition
 }
 
 test "the table of drift has each sieve with a target once, from coarse to fine" with scenarios {
-  lab_file = works.cut_text(`"targets"`).0 + """
-    "targets": [
-      \{ "sieve_um": 45, "max_passing": 93 },
-      \{ "sieve_um": 500, "min_passing": 100 },
-      \{ "sieve_um": 45, "min_passing": 90 }
-    ]}
-    """
+  lab_file = works_with_targets("""
+    \{ "sieve_um": 45, "max_passing": 93 },
+    \{ "sieve_um": 500, "min_passing": 100 },
+    \{ "sieve_um": 45, "min_passing": 90 }
+    """)
 
   options = "--feed 90:102:2 --speed 950:1150:50 --hardness-drift 6.5 --best 2"
   expect_report("shared_sieve", options, lab_file)
@@ -387,6 +421,12 @@ test "the table of drift has each sieve with a target once, from coarse to fine"
 test "a single setting that doesn't hold is shown in each condition" with scenarios {
   expect_report("fragile_setting", "--feed 99 --speed 1150 --cut-drift 4", exit_code: 1)
   expect_report("narrow_drift_miss", "--feed 98.5 --speed 1104.5 --cut-drift 4", exit_code: 1)
+}
+
+test "a cement that's too fine as fitted is shown with its unresolved condition" with scenarios {
+  lab_file = works_with_targets(`{ "sieve_um": 45, "min_passing": 88, "max_passing": 92 }`)
+  options = "--feed 85 --speed 1050 --hardness-drift 5 --max-passes 28"
+  expect_report("too_fine_under_drift", options, lab_file, exit_code: 1)
 }
 
 test "a single setting that chokes as fitted isn't shown, though it settles if soft"
@@ -614,6 +654,12 @@ test "a gap is measured on the digits that were written" with scenarios {
     expect exact.check_cautions() == 0
     expect GappedLab { ..exact, gaps: [:just_over_thrice; 3] }.check_cautions() == 3
   })
+}
+
+const exact_limits: Str = embed "../test/exact_limits.json"
+
+test "a speed and a gap that are exactly at their limits get no caution" with scenarios {
+  expect_report("exact_limits", "--feed 80 --speed 810.18", exact_limits)
 }
 
 const unlike_powers: Str = embed "../test/unlike_powers.json"
