@@ -1,5 +1,6 @@
 // These tests run the real main on a simulated machine.
 import server/scenarios { CommandResult, run_command, write_file }
+import ./scenes/lab_files { SurveyDraft, lab_file_of }
 
 const works: Str = embed "../examples/works.json"
 const reports: [(Str, Str)] = embed "../test/reports/"
@@ -249,23 +250,10 @@ test "a speed that's over 10% from the surveys is recommended with a caution" wi
   expect_report("one_survey", "--feed 100:150:10 --speed 700:1300:100 --best 1", one_survey)
 }
 
-// A lab that got the same sieve results at each speed, and that accepts any settled setting.
-fn surveyed_at(speeds: [Text]) -> Text {
-  surveys = speeds.map(speed => """
-    \{
-      "feed_tph": 98, "speed_rpm": {speed}, "mill_kw": 3550, "separator_kw": 399,
-      "clinker": [100, 5.1, 3.2], "discharge": [100, 90.1, 72.2],
-      "rejects": [100, 83.7, 55.7], "product": [100, 99.7, 96.2]
-    }
-    """)
-
-  `{ "sieves_um": [25000, 90, 45], "capacity_tph": 9000, "surveys": [`
-    + surveys.join(",")
-    + `], "targets": [{ "sieve_um": 45, "min_passing": 0 }] }`
-}
-
-fn is_called_far(surveyed: [Text], speed: Str) -> Bool {
-  ran = run_on(surveyed_at(surveyed), "--feed 50 --speed {speed}")
+// The lab got the same sieve results at each of its speeds.
+fn is_called_far(surveyed_rpm: [F64], speed: Str) -> Bool {
+  lab_file = lab_file_of(surveyed_rpm.map(speed_rpm => SurveyDraft { speed_rpm }))
+  ran = run_on(lab_file, "--feed 50 --speed {speed}")
   expect ran.exit_code == 0 and ran.stdout.starts_with("Recommended: 50 t/h at {speed} rpm")
   cautions_of(ran).has("that's over 10% outside the surveyed speeds, so survey nearer to it first.")
 }
@@ -281,7 +269,7 @@ test "the caution starts just past 10% outside any surveyed speeds, in any order
     () => for count in 1..=3 {
       speeds = drawn[..count].sorted()
       (low, high) = (9 * speeds[0], 11 * speeds[count - 1])
-      surveyed = drawn[..count].map(hundredths => rpm_text(10 * hundredths))
+      surveyed = drawn[..count].map(hundredths => F64(hundredths) / 100.0)
       for tried in [low - 1, low, (low + high) / 2, high, high + 1] {
         expect is_called_far(surveyed, rpm_text(tried)) == (tried < low or tried > high)
       }
@@ -292,8 +280,8 @@ test "the caution starts just past 10% outside any surveyed speeds, in any order
 // Floats get each of these wrong, if they multiply the surveyed speed by 0.9 or 1.1.
 test "10% is measured on the digits that were written" with scenarios {
   with_tool(() => {
-    expect not is_called_far(["900.2"], "810.18")
-    expect is_called_far(["909.090909090909"], "1000")
+    expect not is_called_far([900.2], "810.18")
+    expect is_called_far([909.090909090909], "1000")
   })
 }
 
@@ -617,24 +605,20 @@ fn GappedLab.openings(self) -> List<Int> {
 // Compares the cautions on gaps with those that follow from whole numbers, and counts them.
 fn GappedLab.check_cautions(self) -> Int {
   openings = @openings()
-  names = openings.map(hundredths => "{F64(hundredths) / 100.0}")
+  sieves_um = openings.map(hundredths => F64(hundredths) / 100.0)
   targeted: List<Int> = if @targeted.is_empty() { [0] } else { @targeted.map(n => Int(n) % 4) }
-  targets = targeted.map(sieve => `{ "min_passing": 0, "sieve_um": ` + "{names[sieve]} }")
-  lab_file = """
-    \{
-      "sieves_um": [{names.join(", ")}], "capacity_tph": 9000, "targets": [{targets.join(", ")}],
-      "surveys": [\{
-        "feed_tph": 98, "speed_rpm": 1000, "mill_kw": 3550, "separator_kw": 399,
-        "clinker": [100, 18, 5.1, 3.2], "discharge": [100, 99.4, 90.1, 72.2],
-        "rejects": [100, 99, 83.7, 55.7], "product": [100, 100, 99.7, 96.2]
-      }]
-    }
-    """
+  survey = SurveyDraft {
+    clinker: [100.0, 18.0, 5.1, 3.2],
+    discharge: [100.0, 99.4, 90.1, 72.2],
+    rejects: [100.0, 99.0, 83.7, 55.7],
+    product: [100.0, 100.0, 99.7, 96.2],
+  }
 
+  lab_file = lab_file_of([survey], targeted.map(sieve => sieves_um[sieve]), sieves_um)
   expected = [1, 2, 3][..]
     .filter(sieve => targeted.has(sieve) and openings[sieve - 1] > 3 * openings[sieve])
     .map(
-      sieve => "the next sieve above {names[sieve]} um is over 3 times as wide, "
+      sieve => "the next sieve above {sieves_um[sieve]} um is over 3 times as wide, "
         + "so don't rely on that target."
     )
 
@@ -712,16 +696,13 @@ fn UnlikeLab.check_cautions(self, targeted: [Int]) -> Int {
   at_90 = balanced(@surveys.map(survey => survey.at_90), 20)
   at_45 = balanced(@surveys.map(survey => survey.at_45), 20)
 
-  var surveys = List<Text>(), expected = List<Text>()
+  var surveys = List<SurveyDraft>(), expected = List<Text>()
   for i, power in powers {
     drawn = 100 * @mill_kw + power
-    surveys.push("""
-      \{
-        "feed_tph": 98, "speed_rpm": 1000, "mill_kw": {F64(drawn) / 100.0}, "separator_kw": 399,
-        "clinker": [100, {F64(@at_90 + at_90[i]) / 10.0}, {F64(@at_45 + at_45[i]) / 10.0}],
-        "discharge": [100, 90.1, 72.2], "rejects": [100, 83.7, 55.7], "product": [100, 99.7, 96.2]
-      }
-      """)
+    surveys.push(SurveyDraft {
+      mill_kw: F64(drawn) / 100.0,
+      clinker: [100.0, F64(@at_90 + at_90[i]) / 10.0, F64(@at_45 + at_45[i]) / 10.0],
+    })
 
     if power.abs() > power_limit {
       expected.push(
@@ -737,9 +718,7 @@ fn UnlikeLab.check_cautions(self, targeted: [Int]) -> Int {
     }
   }
 
-  targets = targeted.map(opening => `{ "min_passing": 0, "sieve_um": ` + "{opening} }")
-  lab_file = `{ "sieves_um": [25000, 90, 45], "capacity_tph": 9000, `
-    + "\"surveys\": [{surveys.join(", ")}], \"targets\": [{targets.join(", ")}] }"
+  lab_file = lab_file_of(surveys, targeted.map(opening => F64(opening)))
   expect cautions_either_way(lab_file).filter(line => line.contains("were tried")) == expected
   expected.size
 }
