@@ -2,42 +2,46 @@
 import server/scenarios { CommandResult, run_command, write_file }
 import ./scenes/lab_files { SurveyDraft, lab_file_of }
 
-const works: Str = embed "../examples/works.json"
+pub const works: Str = embed "../examples/works.json"
 const reports: [(Str, Str)] = embed "../test/reports/"
 
-fn with_tool(scene: fn()) {
+pub fn with_tool(scene: fn()) {
   scenarios.run(main, autostart: false, files: [("works.json", works)], scene)
 }
 
-fn run_on(lab_file: Str, options: Str) -> CommandResult {
+pub fn run_on(lab_file: Str, options: Str) -> CommandResult {
   write_file("lab.json", lab_file)
   run_command("lab.json {options}")
 }
 
 // Runs the command on the example, once a part of it has been replaced.
-fn run_changed(part: Str, replacement: Str, options: Str) -> CommandResult {
+pub fn run_changed(part: Str, replacement: Str, options: Str) -> CommandResult {
   expect works.contains(part)
   write_file("changed.json", works.replace(part, replacement))
   run_command("changed.json {options}")
 }
 
 // Returns the example with other targets in place of its own.
-fn works_with_targets(targets: Str) -> Text {
+pub fn works_with_targets(targets: Str) -> Text {
   works.cut_text(`"targets"`).0 + `"targets": [` + targets + "] }"
 }
 
-fn refusal(message: Str) -> CommandResult {
+pub fn refusal(message: Str) -> CommandResult {
   CommandResult { exit_code: 2, stderr: "cement-mill: {message}\n" }
 }
 
+pub fn cautions_of(ran: CommandResult) -> List<Text> {
+  ran.stdout.lines().filter_map(line => line.strip_prefix("Caution: ").map(rest => "{rest}"))
+}
+
 // A run that prints test/reports/NAME.txt, and nothing else.
-fn saved_report(name: Str, exit_code: u8 = 0) -> CommandResult {
+pub fn saved_report(name: Str, exit_code: u8 = 0) -> CommandResult {
   saved = reports.first_where(((file, _)) => file == "{name}.txt") else panic("it isn't saved")
   CommandResult { exit_code, stdout: saved.1 }
 }
 
 // A whole scene, in which one run has to print a saved report.
-fn expect_report(name: Str, options: Str, lab_file: Str = works, exit_code: u8 = 0) {
+pub fn expect_report(name: Str, options: Str, lab_file: Str = works, exit_code: u8 = 0) {
   scenarios.run(main, autostart: false, files: [("lab.json", lab_file)], () => {
     expect run_command("lab.json {options}") == saved_report(name, exit_code)
   })
@@ -122,10 +126,6 @@ test "a target on a sieve that the lab hasn't listed is refused" with scenarios 
   })
 }
 
-fn cautions_of(ran: CommandResult) -> List<Text> {
-  ran.stdout.lines().filter_map(line => line.strip_prefix("Caution: ").map(rest => "{rest}"))
-}
-
 test "it shows the fit, and how well that matches each survey" with scenarios {
   with_tool(() => {
     ran = run_command("works.json --feed 95 --speed 1050")
@@ -147,15 +147,6 @@ test "it warns of surveys that contradict each other, or the capacity" with scen
 
     expect cautions_of(run_changed(": 240", ": 215", "--feed 95 --speed 1050"))
       == ["survey 1 put 219.9 t/h through the mill, which is above its capacity."]
-  })
-}
-
-test "it says when a higher output may have been missed" with scenarios {
-  with_tool(() => {
-    expect cautions_of(run_command("works.json --feed 80:90:5 --speed 900:1100:100"))
-      == ["that's the highest feed rate tried, so a higher one may work too."]
-    expect cautions_of(run_command("works.json --feed 75:95:20 --speed 1050 --max-passes 25"))
-      == ["a higher feed rate is unresolved, and may work with more --max-passes."]
   })
 }
 
@@ -241,56 +232,6 @@ test "a miss that's too small to show in two places says so" with scenarios {
     expect run_with_no_residue(125, "--feed 95 --speed 1039.5")
       == saved_report("narrow_miss", exit_code: 1)
   })
-}
-
-const one_survey: Str = embed "../test/one_survey.json"
-
-test "a speed that's over 10% from the surveys is recommended with a caution" with scenarios {
-  expect_report("at_ten_percent", "--feed 80 --speed 810")
-  expect_report("one_survey", "--feed 100:150:10 --speed 700:1300:100 --best 1", one_survey)
-}
-
-// The lab got the same sieve results at each of its speeds.
-fn is_called_far(surveyed_rpm: [F64], speed: Str) -> Bool {
-  lab_file = lab_file_of(surveyed_rpm.map(speed_rpm => SurveyDraft { speed_rpm }))
-  ran = run_on(lab_file, "--feed 50 --speed {speed}")
-  expect ran.exit_code == 0 and ran.stdout.starts_with("Recommended: 50 t/h at {speed} rpm")
-  cautions_of(ran).has("that's over 10% outside the surveyed speeds, so survey nearer to it first.")
-}
-
-type SurveySpeed = Int where 70_000 <= it <= 140_000  // in hundredths of an rpm
-
-fn rpm_text(thousandths: Int) -> Text { grid.as_text(grid.Amount.units(thousandths)) }
-
-test "the caution starts just past 10% outside any surveyed speeds, in any order" (
-  drawn: [SurveySpeed; 3],
-) with scenarios {
-  with_tool(
-    () => for count in 1..=3 {
-      speeds = drawn[..count].sorted()
-      (low, high) = (9 * speeds[0], 11 * speeds[count - 1])
-      surveyed = drawn[..count].map(hundredths => F64(hundredths) / 100.0)
-      for tried in [low - 1, low, (low + high) / 2, high, high + 1] {
-        expect is_called_far(surveyed, rpm_text(tried)) == (tried < low or tried > high)
-      }
-    }
-  )
-}
-
-// Floats get each of these wrong, if they multiply the surveyed speed by 0.9 or 1.1.
-test "10% is measured on the digits that were written" with scenarios {
-  with_tool(() => {
-    expect not is_called_far([900.2], "810.18")
-    expect is_called_far([909.090909090909], "1000")
-  })
-}
-
-test "it says when the speeds that were tried may all be too slow" with scenarios {
-  expect_report("slow_range", "--feed 82:90:2 --speed 600:900:10 --best 1")
-}
-
-test "it says when the speeds that were tried may all be too fast" with scenarios {
-  expect_report("fast_range", "--feed 91:95:1 --speed 1300:1600:50 --best 1")
 }
 
 test "a recommendation's cautions come in order, and before the surveys'" with scenarios {
@@ -426,48 +367,6 @@ test "a single setting that chokes as fitted isn't shown, though it settles if s
   })
 }
 
-test "a higher feed rate that's only unresolved under drift gets the caution" with scenarios {
-  options = "--hardness-drift 5 --best 1 --max-passes 24"
-  expect_report("unresolved_drift", "--feed 75:85:5 --speed 900:950:50 {options}")
-}
-
-test "a higher feed rate that always settles suggests a faster separator" with scenarios {
-  options = "--hardness-drift 4 --cut-drift 0 --best 1"
-  expect_report("slow_range_drift", "--feed 83:95:2 --speed 900:1000:50 {options}")
-}
-
-fn cautions_with(options: Str) -> List<Text> {
-  ran = run_command("works.json {options}")
-  expect ran.exit_code == 0
-  cautions_of(ran)
-}
-
-test "under drift, a faster separator needs a setting that settles in every condition"
-    with scenarios {
-  faster = "a faster separator than any tried may give more output."
-  with_tool(() => {
-    // In each pair, the first higher feed rate is fragile, and the second is off target.
-    expect cautions_with("--feed 90:95:5 --speed 1050:1100:50 --hardness-drift 5").has(faster)
-    expect cautions_with("--feed 90:102:12 --speed 1000:1050:50 --hardness-drift 1").has(faster)
-
-    // These choke in one condition.
-    expect not cautions_with("--feed 90:99:9 --speed 1100:1150:50 --cut-drift 4").has(faster)
-    expect not cautions_with("--feed 80:104:24 --speed 900:1000:100 --hardness-drift 5").has(faster)
-  })
-}
-
-test "more passes aren't suggested for a setting that's off target in another condition"
-    with scenarios {
-  options = "--feed 80:88:8 --speed 950 --hardness-drift 5 --max-passes 26"
-  with_tool(() => {
-    expect cautions_with(options)
-      == ["a higher feed rate is unresolved, and may work with more --max-passes."]
-
-    // Now 88 t/h is off target if it's hard and coarse, and unresolved if it's hard and fine.
-    expect cautions_with("{options} --cut-drift 3").is_empty()
-  })
-}
-
 test "a range of finer steps can lie within a coarse one" with scenarios {
   expect_report("finer_feeds", "--feed 80:125:5 --feed 96:99:1 --speed 700:1500:50 --best 3")
 }
@@ -485,19 +384,9 @@ test "single numbers can come in any order" with scenarios {
   expect_report("single_numbers", "--feed 92 --feed 105 --feed 85 --speed 1150 --speed 900")
 }
 
-test "the highest feed rate and the slowest speed are those of all the ranges" with scenarios {
-  options = "--feed 88:94:2 --feed 70:80:5 --speed 1200:1300:50 --speed 1100:1190:50 --best 4"
-  expect_report("falling_ranges", options)
-}
-
 test "several ranges give one report under drift too" with scenarios {
   ranges = "--feed 85:100:5 --feed 92:94:1 --speed 1000:1200:100 --speed 1125:1175:25"
   expect_report("ranges_under_drift", "{ranges} --hardness-drift 5 --cut-drift 3 --best 2")
-}
-
-test "the fastest speed is the highest step of any range" with scenarios {
-  options = "--feed 90:96:3 --feed 80:84:2 --speed 950:1040:50 --speed 800:900:50 --best 1"
-  expect_report("short_of_the_end", options)
 }
 
 test "several ranges can all miss" with scenarios {
@@ -769,26 +658,6 @@ test "a second drift of 0 doesn't switch off the first" with scenarios {
   })
 }
 
-test "if nothing holds for want of one more pass, it suggests more" with scenarios {
-  options = "works.json --feed 85 --feed 125 --speed 1050 --hardness-drift 5"
-  with_tool(() => {
-    expect run_command("{options} --max-passes 28") == saved_report("too_few_passes", exit_code: 1)
-    expect run_command("{options} --max-passes 29").stdout.starts_with("Recommended: 85 t/h")
-  })
-}
-
-test "more passes aren't suggested if every setting has failed for good" with scenarios {
-  options = "works.json --feed 88 --feed 125 --speed 950 --hardness-drift 5 --max-passes 26"
-  with_tool(() => {
-    expect cautions_of(run_command(options))
-      == ["a setting is unresolved, and may work with more --max-passes."]
-
-    // Now 88 t/h is off target in one condition, though it's still unresolved in another.
-    ran = run_command("{options} --cut-drift 3")
-    expect ran.exit_code == 1 and cautions_of(ran).is_empty()
-  })
-}
-
 const several_cautions: Str = embed "../test/several_cautions.json"
 
 test "the caution on passes comes before those on gaps, and then come the surveys'" with scenarios {
@@ -797,30 +666,6 @@ test "the caution on passes comes before those on gaps, and then come the survey
     "--feed 90:110:10 --speed 900:1100:100 --max-passes 25",
     several_cautions,
     exit_code: 1,
-  )
-}
-
-// A small grid on the example, with about as many passes as its settings need.
-data ShortRun {
-  first_feed: Int where 75 <= it <= 100,
-  first_speed: Int where 900 <= it <= 1200,
-  max_passes: Int where 15 <= it <= 40,
-}
-
-test "if more passes would give a recommendation, the report always suggests them" (run: ShortRun)
-    with scenarios {
-  set_time_limit(120s)
-  feeds = "--feed {run.first_feed}:{run.first_feed + 30}:15"
-  speeds = "--speed {run.first_speed}:{run.first_speed + 100}:100"
-  with_tool(
-    () => for drift in ["", "--hardness-drift 5", "--hardness-drift 2 --cut-drift 6"] {
-      short = run_command("works.json {feeds} {speeds} {drift} --max-passes {run.max_passes}")
-      long = run_command("works.json {feeds} {speeds} {drift}")
-      if short.exit_code == 1 and long.exit_code == 0 {
-        expect cautions_of(short)
-          == ["a setting is unresolved, and may work with more --max-passes."]
-      }
-    }
   )
 }
 
