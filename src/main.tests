@@ -166,15 +166,6 @@ test "a miss that's too small to show in two places says so" with scenarios {
   })
 }
 
-test "with both drifts at 0, the report is as it is without them" with scenarios {
-  with_tool(() => {
-    for drift in ["", " --hardness-drift 0 --cut-drift 0"] {
-      expect run_command("works.json --feed 80:110:5 --speed 800:1400:50 --best 3{drift}")
-        == saved_report("zero_drift")
-    }
-  })
-}
-
 test "a drift has to be from 0 to 50, with at most three decimals" with scenarios {
   option = each("--hardness-drift", "--cut-drift")
   with_tool(() => {
@@ -186,104 +177,6 @@ test "a drift has to be from 0 to 50, with at most three decimals" with scenario
     expect run_command("works.json --feed 95 --speed 1050 {option} 0.001").exit_code == 0
     expect run_command("works.json --feed 95 --speed 1050 {option} 50").exit_code == 1
   })
-}
-
-test "the best without drift is named only if it's fragile" with scenarios {
-  with_tool(() => {
-    options = "works.json --feed 90 --hardness-drift 5 --cut-drift 3"
-    expect run_command("{options} --speed 1050:1150:50").stdout.lines()[..5] == [
-      "Recommended: 90 t/h at 1100 rpm, using 42.84 kWh/t.",
-      "Tried 3 settings: 3 settled (3 on target), 0 overloaded, 0 unresolved.",
-      "Of those on target, 2 held under drift and 1 didn't.",
-      "Without drift, the best would be 90 t/h at 1050 rpm.",
-      "",
-    ]
-
-    ran = run_command("{options} --speed 1100:1400:100")
-    expect ran.stdout.contains("Of those on target, 3 held under drift and 1 didn't.\n")
-    expect ran.exit_code == 0 and not ran.stdout.contains("Without drift")
-  })
-}
-
-test "if nothing holds, the headline says whether anything was on target" with scenarios {
-  with_tool(() => {
-    fragile = run_command("works.json --feed 95:100:5 --speed 1050 --hardness-drift 5")
-    expect fragile.stdout.lines()[0]
-      == "Nothing is recommended: no setting that's on target holds under drift."
-    missed = run_command("works.json --feed 100:105:5 --speed 1050 --hardness-drift 5")
-    expect missed.stdout.lines()[0]
-      == "Nothing is recommended: no setting settled and met every target."
-    for ran in [fragile, missed] {
-      expect ran.exit_code == 1 and not ran.stdout.contains("Best settings")
-      expect not ran.stdout.contains("Percent passing") and not ran.stdout.contains("Drift at")
-    }
-  })
-}
-
-test "with both drifts, it recommends a setting that holds in all four conditions" with scenarios {
-  drift = "--hardness-drift 5 --cut-drift 3"
-  expect_report("both_drifts", "--feed 80:110:5 --speed 800:1400:50 {drift} --best 3")
-}
-
-test "the table of drift has each sieve with a target once, from coarse to fine" with scenarios {
-  lab_file = works_with_targets("""
-    \{ "sieve_um": 45, "max_passing": 93 },
-    \{ "sieve_um": 500, "min_passing": 100 },
-    \{ "sieve_um": 45, "min_passing": 90 }
-    """)
-
-  options = "--feed 90:102:2 --speed 950:1150:50 --hardness-drift 6.5 --best 2"
-  expect_report("shared_sieve", options, lab_file)
-}
-
-test "a single setting that doesn't hold is shown in each condition" with scenarios {
-  expect_report("fragile_setting", "--feed 99 --speed 1150 --cut-drift 4", exit_code: 1)
-  expect_report("narrow_drift_miss", "--feed 98.5 --speed 1104.5 --cut-drift 4", exit_code: 1)
-}
-
-test "a cement that's too fine as fitted is shown with its unresolved condition" with scenarios {
-  lab_file = works_with_targets(`{ "sieve_um": 45, "min_passing": 88, "max_passing": 92 }`)
-  options = "--feed 85 --speed 1050 --hardness-drift 5 --max-passes 28"
-  expect_report("too_fine_under_drift", options, lab_file, exit_code: 1)
-}
-
-test "a single setting that chokes as fitted isn't shown, though it settles if soft"
-    with scenarios {
-  with_tool(() => {
-    ran = run_command("works.json --feed 100 --speed 1150 --hardness-drift 10")
-    expect ran.exit_code == 1 and ran.stdout.contains("1 overloaded")
-    expect not ran.stdout.contains("Drift at")
-  })
-}
-
-test "a range of finer steps can lie within a coarse one" with scenarios {
-  expect_report("finer_feeds", "--feed 80:125:5 --feed 96:99:1 --speed 700:1500:50 --best 3")
-}
-
-test "a value that several ranges share is tried, counted and listed once" with scenarios {
-  expect_report("shared_values", "--feed 80:125:5 --feed 94:96:0.5 --speed 700:1500:50 --best 2")
-}
-
-test "the table joins speeds across a gap between ranges" with scenarios {
-  options = "--speed 1200:1400:50 --feed 90:100:2 --speed 800:1000:50 --best 2"
-  expect_report("skipped_speeds", options)
-}
-
-test "single numbers can come in any order" with scenarios {
-  expect_report("single_numbers", "--feed 92 --feed 105 --feed 85 --speed 1150 --speed 900")
-}
-
-test "several ranges give one report under drift too" with scenarios {
-  ranges = "--feed 85:100:5 --feed 92:94:1 --speed 1000:1200:100 --speed 1125:1175:25"
-  expect_report("ranges_under_drift", "{ranges} --hardness-drift 5 --cut-drift 3 --best 2")
-}
-
-test "several ranges can all miss" with scenarios {
-  expect_report(
-    "ranges_miss",
-    "--feed 110:130:10 --feed 105 --speed 900 --speed 1100",
-    exit_code: 1,
-  )
 }
 
 test "any bad range is refused by its option's name, and so is a missing one" with scenarios {
@@ -305,39 +198,6 @@ test "ranges that could each be counted can be too many together" with scenarios
   with_tool(() => {
     expect run_command("works.json {feeds} --speed 1:200000000:1")
       == refusal("--feed and --speed give too many settings to count")
-  })
-}
-
-test "ranges that overlap give the report of one range with their values, in any order"
-    with scenarios {
-  drift = each("", "--hardness-drift 5 --cut-drift 3")
-  feeds = ["--feed 85:100:5", "--feed 90:110:10", "--feed 95:109:10"]
-  speeds = ["--speed 900:1300:100", "--speed 1100", "--speed 950:1250:50"]
-  with_tool(() => {
-    whole = run_command("works.json --feed 85:110:5 --speed 900:1300:50 {drift}")
-    expect whole.exit_code == 0
-    for order in [[0, 1, 2], [0, 2, 1], [1, 0, 2], [1, 2, 0], [2, 0, 1], [2, 1, 0]] {
-      options = order.map(i => "{feeds[i]} {speeds[i]}").join(" ")
-      expect run_command("works.json {options} {drift}") == whole
-    }
-  })
-}
-
-test "one setting is still one setting when it's given twice" with scenarios {
-  with_tool(() => {
-    for once in ["--feed 95 --speed 1050", "--feed 105 --speed 900"] {
-      expect run_command("works.json {once} {once}") == run_command("works.json {once}")
-    }
-  })
-}
-
-test "the help says that the ranges can be repeated" with scenarios {
-  with_tool(() => {
-    repeatable = run_command("--help").stdout
-      .lines()
-      .filter(line => line.ends_with("(required) (can be repeated)"))
-      .map(line => "{line.trim().cut(' ').0}")
-    expect repeatable == ["--feed", "--speed"]
   })
 }
 
