@@ -1,8 +1,7 @@
-import ./circuit { Circuit }
 import ./drift { Drift }
 import ./job { Job }
 import ./plant { Setting }
-import ./samples { cement, grid_of, lab_of, steady_passing, verdicts_alone }
+import ./samples { grid_of, job_of, lab_of, steady_passing, verdicts_alone }
 import ./targets { Verdict }
 
 type Hundredths = Int where 10 <= it <= 9_990
@@ -68,14 +67,8 @@ fn Search.check_cautions(self, drift: Drift = Drift {}) -> Int {
   feeds = List.filled_by(@feeds, i => @first_feed + 10 * i)
   speeds = List.filled_by(@speeds, i => @first_speed + 100 * i)
   (highest, fastest) = (feeds[@feeds - 1], speeds[@speeds - 1])
-  swept = sweep.run(Job {
-    circuit: Circuit.new(samples.works()),
-    grid: grid_of("{feeds[0]}:{highest}:10", "{speeds[0]}:{fastest + @past_last_speed}:100"),
-    targets: cement,
-    max_passes: @max_passes,
-    conditions: drift.conditions(samples.works()),
-  })
-
+  grid = grid_of("{feeds[0]}:{highest}:10", "{speeds[0]}:{fastest + @past_last_speed}:100")
+  swept = sweep.run(job_of(samples.works(), grid, @max_passes, drift))
   expect swept.needs_passes()
     == feeds.any(tph => speeds.any(rpm => needs_passes(verdicts_at(swept.job, tph, rpm))))
 

@@ -1,4 +1,6 @@
 // Plants for the tests to run.
+import ./circuit { Circuit }
+import ./drift { Drift }
 import ./grid { Grid, Range }
 import ./job { Job }
 import ./lab { Lab, Passing, Survey }
@@ -98,6 +100,12 @@ pub fn ranges_of(text: Str) -> List<Range> {
 
 pub fn grid_of(feeds: Str, speeds: Str) -> Grid {
   Grid.new(ranges_of(feeds), ranges_of(speeds)) else panic("it's small")
+}
+
+// A job whose targets are those of ordinary cement.
+pub fn job_of(plant: Plant, grid: Grid, max_passes: Int = 2000, drift: Drift = Drift {}) -> Job {
+  conditions = drift.conditions(plant)
+  Job { circuit: Circuit.new(plant), grid, targets: cement, max_passes, conditions }
 }
 
 // A settled circuit of three classes, whose product has this percentage passing both lower sieves.

@@ -1,15 +1,13 @@
-import ./circuit { Circuit }
 import ./drift { Drift }
 import ./grid { Grid }
 import ./plain
 import ./plant { Plant, Setting }
 import ./separator { Separator }
-import ./samples { Variation, cement, grid_of, verdicts_in }
+import ./samples { Variation, cement, grid_of, job_of, verdicts_in }
 import ./targets { Verdict }
 
 fn sweep_of(plant: Plant, grid: Grid, max_passes: Int = 2000, drift: Drift = Drift {}) -> Sweep {
-  conditions = drift.conditions(plant)
-  run(Job { circuit: Circuit.new(plant), grid, targets: cement, max_passes, conditions })
+  run(job_of(plant, grid, max_passes, drift))
 }
 
 fn plain_verdict(plant: Plant, setting: Setting) -> Verdict {

@@ -1,26 +1,20 @@
-import ./circuit { Circuit }
 import ./drift { Drift }
-import ./samples { Variation, cement, grid_of, list_of, verdicts_alone, verdicts_in }
+import ./samples { Variation, grid_of, job_of, list_of, verdicts_alone, verdicts_in, works }
 import ./targets { Verdict, judge }
-
-fn job_of(feeds: Str, speeds: Str) -> Job {
-  works = Circuit.new(samples.works())
-  Job { circuit: works, grid: grid_of(feeds, speeds), targets: cement, max_passes: 2000 }
-}
 
 fn one_by_one(job: Job) -> List<Verdict> {
   List.filled_by(job.grid.size, i => judge(job.outcome_at(job.grid.point(i)), job.targets))
 }
 
 test "each setting gets its own verdict, whatever the patches' shape" {
-  job = job_of("60:240:10", "600:1800:150")
+  job = job_of(works(), grid_of("60:240:10", "600:1800:150"))
   patch = each(patch_shapes())
   tile = Shape { height: 2 * patch.height, width: 2 * patch.width }
   expect verdicts_in(try_in_tiles(job, patch, tile)) == one_by_one(job)
 }
 
 test "tiles that end alike throughout join up with those that don't" {
-  job = job_of("40:400:10", "600:1800:20")
+  job = job_of(works(), grid_of("40:400:10", "600:1800:20"))
   found = try_in_tiles(job, Shape { height: 8, width: 16 }, Shape { height: 16, width: 32 })
   expect verdicts_in(found) == one_by_one(job)
   expect verdicts_in(found).has(each(Verdict.on_target, :off_target, :overloaded))
@@ -28,7 +22,7 @@ test "tiles that end alike throughout join up with those that don't" {
 
 test "a grid with more bands than parts gives each part several" {
   set_time_limit(120s)
-  job = Job { ..job_of("200:405:0.1", "300"), max_passes: 1 }
+  job = job_of(works(), grid_of("200:405:0.1", "300"), max_passes: 1)
   found = try_in_tiles(job, Shape { height: 1, width: 128 }, Shape { height: 1, width: 128 })
   expect job.grid.size > 2 * most_parts and found.runs.size == 2
   expect verdicts_in(found) == one_by_one(job)
@@ -45,7 +39,7 @@ test "a generated grid gets the verdicts of its settings alone" (
     "400:{400 + 8 * Int(speeds.0)}:{Int(speeds.1) + 60}",
   )
 
-  job = Job { circuit: Circuit.new(variation.plant()), grid, targets: cement, max_passes }
+  job = job_of(variation.plant(), grid, max_passes)
   expect verdicts_in(try_grid(job)) == one_by_one(job)
 }
 
@@ -61,8 +55,8 @@ fn standings_one_by_one(job: Job) -> List<Standing> {
 }
 
 test "under drift, each setting gets its own standing, even where whole tiles choke" {
-  conditions = Drift { hardness: 8, cut: 5 }.conditions(samples.works())
-  job = Job { ..job_of("60:400:20", "600:1800:60"), conditions, max_passes: 35 }
+  drift = Drift { hardness: 8, cut: 5 }
+  job = job_of(works(), grid_of("60:400:20", "600:1800:60"), max_passes: 35, drift: drift)
   tile = Shape { height: 8, width: 16 }
   found = list_of(try_in_tiles(job, tile, tile))
   expect found == standings_one_by_one(job)
@@ -76,15 +70,7 @@ test "a generated drift gives the standings of the settings alone" (
   drift: Drift,
   max_passes: u8,
 ) {
-  plant = variation.plant()
-  job = Job {
-    circuit: Circuit.new(plant),
-    grid: grid_of("40:160:40", "600:1800:400"),
-    targets: cement,
-    max_passes,
-    conditions: drift.conditions(plant),
-  }
-
+  job = job_of(variation.plant(), grid_of("40:160:40", "600:1800:400"), max_passes, drift)
   expect list_of(try_grid(job)) == standings_one_by_one(job)
 }
 
@@ -102,6 +88,9 @@ test "a gap or a few coarse steps don't change a fine grid's patches" {
 }
 
 test "a patch can have settings from several ranges" {
-  job = job_of("80:125:15 96:99:1.5 95", "1300:1500:100 700:1100:200 900:1200:150")
+  job = job_of(
+    works(),
+    grid_of("80:125:15 96:99:1.5 95", "1300:1500:100 700:1100:200 900:1200:150"),
+  )
   expect job.grid.size == 7 * 8 and verdicts_in(try_grid(job)) == one_by_one(job)
 }
