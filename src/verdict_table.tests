@@ -8,6 +8,11 @@ fn format(grid: Grid, all: Standings, has_drift: Bool = false) -> Text {
   whole
 }
 
+// The cells of each line below the titles.
+fn rows_in(printed: Str) -> List<List<Text>> {
+  printed.lines()[1..].map(line => line.words().map(cell => "{cell}"))
+}
+
 test "it joins runs of speeds, and feed rates that fare alike" {
   choked: List<Verdict> = [:off_target, :overloaded, :overloaded, :overloaded]
   mixed: List<Verdict> = [:off_target, :on_target, :unresolved, :off_target]
@@ -33,9 +38,8 @@ test "a table of several pieces has every line, lined up as the report's other t
   whole = format(grid_of("1:1200:1", "1000.125:1000.375:0.125"), all)
   expect whole.size > 2 * piece_bytes and whole.lines().size == 1 + 1200
 
-  var rows: List<List<Text>> = [["feed t/h", "on target", "off target", "overloaded", "unresolved"]]
-  for line in whole.lines()[1..] { rows.push(line.words().map(cell => "{cell}")) }
-  expect whole == unicode.format_table(rows, [])
+  titles: List<Text> = ["feed t/h", "on target", "off target", "overloaded", "unresolved"]
+  expect whole == unicode.format_table([titles] + rows_in(whole), [])
 }
 
 // Returns the whole numbers that a cell such as "1-3,5" lists.
@@ -50,27 +54,31 @@ fn numbers_in(cell: Str) -> List<Int> {
   numbers
 }
 
+// Returns the column that lists each setting, in the grid's order, and expects just one to list it.
+// The feed rates and the speeds count up from 1.
+fn read_back(printed: Str, feeds: Int, speeds: Int) -> List<Int> {
+  var listed = List.filled(feeds * speeds, List<Int>())
+  for cells in rows_in(printed) {
+    for feed in numbers_in(cells[0]) {
+      for column, cell in cells[1..] {
+        for speed in numbers_in(cell) { listed[(feeds - feed) * speeds + speed - 1].push(column) }
+      }
+    }
+  }
+
+  expect listed.all(columns => columns.size == 1)
+  listed.map(columns => columns[0])
+}
+
 // Rows are drawn from just three patterns, so that neighbors are often alike.
 test "read back, the table has each setting exactly once, under its own verdict" (
   patterns: [[Verdict; 5]; 3],
   choices: [u8; 6],
 ) {
   verdicts = choices.flat_map(choice => copy patterns[Int(choice % 3)][..])
-  var seen = List.filled(30, 0)
-  for line in format(grid_of("1:6:1", "1:5:1"), without_drift(verdicts)).lines()[1..] {
-    cells = line.words().list()
-    for feed in numbers_in(cells[0]) {
-      for column, verdict in [Verdict.on_target, :off_target, :overloaded, :unresolved] {
-        for speed in numbers_in(cells[column + 1]) {
-          index = (6 - feed) * 5 + speed - 1
-          expect verdicts[index] == verdict
-          seen[index] += 1
-        }
-      }
-    }
-  }
-
-  expect seen.all(times => times == 1)
+  printed = format(grid_of("1:6:1", "1:5:1"), without_drift(verdicts))
+  by_column = [Verdict.on_target, :off_target, :overloaded, :unresolved]
+  expect read_back(printed, feeds: 6, speeds: 5).map(column => by_column[column]) == verdicts
 }
 
 test "under drift, speeds and feed rates are joined whatever makes them fragile or off target" {
@@ -97,28 +105,12 @@ test "read back under drift, each setting is listed once, and no two neighboring
   choices: [u8; 6],
 ) {
   all = choices.flat_map(choice => copy patterns[Int(choice % 3)][..])
-  lines = format(grid_of("1:6:1", "1:3:1"), standings_of(all), has_drift: true).lines()
-  rows = lines[1..].map(line => line.words().map(cell => "{cell}"))
+  printed = format(grid_of("1:6:1", "1:3:1"), standings_of(all), has_drift: true)
+  rows = rows_in(printed)
   expect every i in 1..rows.size { rows[i][1..] != rows[i - 1][1..] }
 
-  var seen = List.filled(18, 0)
-  for cells in rows {
-    for feed in numbers_in(cells[0]) {
-      for column, verdict in [
-        Verdict.on_target,
-        :on_target,
-        :off_target,
-        :overloaded,
-        :unresolved,
-      ] {
-        for speed in numbers_in(cells[column + 1]) {
-          index = (6 - feed) * 3 + speed - 1
-          expect all[index].as_fitted == verdict and all[index].holds() == (column == 0)
-          seen[index] += 1
-        }
-      }
-    }
+  by_column = [Verdict.on_target, :on_target, :off_target, :overloaded, :unresolved]
+  for index, column in read_back(printed, feeds: 6, speeds: 3) {
+    expect all[index].as_fitted == by_column[column] and all[index].holds() == (column == 0)
   }
-
-  expect seen.all(times => times == 1)
 }
