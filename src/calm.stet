@@ -2,7 +2,7 @@
 //
 // The load can't change by more than the classes do together, apart from rounding. Each load is a
 // sum with an addition for each class, and no flow is negative, so each addition is off by at most
-// half an epsilon of the whole. One more epsilon covers this test's own rounding, and the drift's.
+// half an epsilon of the whole. One more epsilon covers this test's own rounding, and the change's.
 part proofs/calm
 
 import ./circuit { still_tolerance }

@@ -109,9 +109,9 @@ pub simd fn Circuit.circulate(self, setting: Setting, max_passes: Int) -> Outcom
     invariant identical(model.rejects_of(splits), trial.before(pass).flows)
     invariant identical(trial.ending(pass, max_passes), trial.ending(0, max_passes))
 
-    (next_load, drift) = make_pass(@classes, shares, edit splits, feed, load)
+    (next_load, change) = make_pass(@classes, shares, edit splits, feed, load)
     if next_load > F32(@plant.capacity_tph) { return :overloaded }
-    if drift <= feed * F32(still_tolerance) {
+    if change <= feed * F32(still_tolerance) {
       return outcome.of_still_flows(setting.feed_tph, @plant.capacity_tph, splits)
     }
 
@@ -136,10 +136,10 @@ inline fn make_pass(
   spec rejected = model.rejects_of(ends)
   claim identical(splits, ends)
   claim identical(result.0, model.load(feed, rejected, classes.size))
-  claim identical(result.1, model.drift(back.flows, rejected, classes.size))
+  claim identical(result.1, model.rejects_change(back.flows, rejected, classes.size))
 
   spec inlet = model.inlet(classes, feed, back.flows)
-  var falling = [Falling {}; sections], next_load = feed, drift = F32(0)
+  var falling = [Falling {}; sections], next_load = feed, change = F32(0)
   for i, class in classes {
     invariant every s in 0..sections { falling[s].is_above(classes, load, inlet, s, i) }
     invariant splits.size == classes.size
@@ -148,7 +148,7 @@ inline fn make_pass(
     }
 
     invariant identical(next_load, model.load(feed, rejected, i))
-    invariant identical(drift, model.drift(back.flows, rejected, i))
+    invariant identical(change, model.rejects_change(back.flows, rejected, i))
 
     returned = splits[i].rejects
     survives = load / (load + class.halving_tph)
@@ -164,12 +164,12 @@ inline fn make_pass(
 
     product = flow * shares[i]
     rejects = flow - product
-    drift += (rejects - returned).abs()
+    change += (rejects - returned).abs()
     next_load += rejects
     splits[i] = Split { product, rejects }
   }
 
-  (next_load, drift)
+  (next_load, change)
 }
 
 // What has broken in one section of the mill, on its way down through the classes.

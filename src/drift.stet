@@ -3,9 +3,10 @@ import ./circuit { Circuit }
 import ./plant { Plant }
 import ./separator { Separator }
 
-pub type Percent = Decimal(3) where 0 <= it <= 50, "must be a percentage from 0 to 50"
+// How far something may drift either way, in percent.
+pub type Allowance = Decimal(3) where 0 <= it <= 50, "must be a percentage from 0 to 50"
 
-pub data Drift { hardness: Percent = 0, cut: Percent = 0 }
+pub data Drift { hardness: Allowance = 0, cut: Allowance = 0 }
 
 pub data Condition { name: Text, circuit: Circuit }
 
@@ -45,7 +46,7 @@ pub spec fn is_same_but_for_drift(plant: Plant, fitted: Plant) -> Bool {
 data End { name: Text, share: F64 }
 
 // What doesn't drift stays as fitted, and isn't named.
-fn ends(drift: Percent, above: Str, below: Str) -> List<End> {
+fn ends(drift: Allowance, above: Str, below: Str) -> List<End> {
   if drift == 0 { return [End { name: "", share: 0.0 }] }
 
   share = F64(drift.units) / 100_000.0

@@ -13,7 +13,7 @@ expect names(Drift { hardness: 5, cut: 3 })
   == ["hard, coarse", "hard, fine", "soft, coarse", "soft, fine"]
 
 // Returns what a condition's name says that a fitted number is multiplied by.
-fn factor(name: Str, drift: Percent, lower: Str, higher: Str) -> F64 {
+fn factor(name: Str, drift: Allowance, lower: Str, higher: Str) -> F64 {
   if name.contains(lower) { return (100.0 - F64(drift)) / 100.0 }
   if name.contains(higher) { (100.0 + F64(drift)) / 100.0 } else { 1.0 }
 }

@@ -67,7 +67,7 @@ pub spec fn Job.standing_in(self, row: Int, column: Int) -> Standing {
   as_fitted = @verdict_in(row, column)
   Standing {
     as_fitted,
-    may_hold: as_fitted is :on_target and every condition in @conditions {
+    never_loses_target: as_fitted is :on_target and every condition in @conditions {
       @under(condition).verdict_in(row, column) is :on_target | :unresolved
     },
     always_settles: as_fitted is :on_target | :off_target and every condition in @conditions {

@@ -284,18 +284,19 @@ inline fn Lanes.end_lanes(
 // Returns the lanes of a row whose flows are still.
 simd fn Lanes.still_lanes(self, r: RowIndex, pass: Int) -> u16 {
   claim every k in 0..row_size {
-    has_bit(result, k) == (@drift(r, k, pass, @rejects.size) <= @feed[r][k] * F32(still_tolerance))
+    has_bit(result, k)
+      == (@rejects_change(r, k, pass, @rejects.size) <= @feed[r][k] * F32(still_tolerance))
   }
 
   simd512.enable()
-  var drift = rows.zero_row
+  var change = rows.zero_row
   for i, rejects in @rejects {
-    invariant every k in 0..row_size { identical(drift[k], @drift(r, k, pass, i)) }
+    invariant every k in 0..row_size { identical(change[k], @rejects_change(r, k, pass, i)) }
 
     // The circuit starts empty, but only here does that have to be written down.
     returned = if pass == 0 { rows.zero_row } else { @returned[i][r] }
-    for k in 0..row_size { drift[k] += (rejects[r][k] - returned[k]).abs() }
+    for k in 0..row_size { change[k] += (rejects[r][k] - returned[k]).abs() }
   }
 
-  bitmask_x16(k => drift[k] <= @feed[r][k] * F32(still_tolerance))
+  bitmask_x16(k => change[k] <= @feed[r][k] * F32(still_tolerance))
 }

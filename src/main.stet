@@ -6,7 +6,7 @@ import cli
 import io
 import system
 import ./circuit { Circuit }
-import ./drift { Drift, Percent }
+import ./drift { Allowance, Drift }
 import ./drift_report
 import ./fit
 import ./fit_report { Checked }
@@ -33,8 +33,8 @@ data Options {
   file: cli.File,  // the lab's sieves, surveys and targets, as JSON
   feed: Ranges,  // the feed rates to try, in t/h: one number, or FROM:TO:STEP
   speed: Ranges,  // the separator speeds to try, in rpm: one number, or FROM:TO:STEP
-  hardness_drift: Percent = 0,  // how far the breakage rates may drift either way: 0 to 50%
-  cut_drift: Percent = 0,  // how far the cut size may drift either way: 0 to 50%
+  hardness_drift: Allowance = 0,  // how far the breakage rates may drift either way: 0 to 50%
+  cut_drift: Allowance = 0,  // how far the cut size may drift either way: 0 to 50%
   best: Count = 5,  // how many of the best settings to list
   max_passes: Count = default_passes,  // passes round the loop before a setting is unresolved
 }

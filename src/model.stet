@@ -94,12 +94,12 @@ pub spec fn load(feed: F32, returned: [F32], count: Int) -> F32 {
 }
 
 // How much the rejects have changed in the first few classes.
-pub spec fn drift(before: [F32], after: [F32], count: Int) -> F32 {
+pub spec fn rejects_change(before: [F32], after: [F32], count: Int) -> F32 {
   require count <= before.size == after.size
   decreases count
 
   if count <= 0 { return 0.0 }
-  drift(before, after, count - 1) + (after[count - 1] - before[count - 1]).abs()
+  rejects_change(before, after, count - 1) + (after[count - 1] - before[count - 1]).abs()
 }
 
 // One setting of one plant.
@@ -159,7 +159,7 @@ pub spec fn Trial.splits(self, pass: Int) -> [Split] {
 pub spec fn Trial.overloads(self, pass: Int) -> Bool { @before(pass + 1).load > F32(@capacity_tph) }
 
 pub spec fn Trial.is_still(self, pass: Int) -> Bool {
-  drift(@before(pass).flows, @before(pass + 1).flows, @classes.size)
+  rejects_change(@before(pass).flows, @before(pass + 1).flows, @classes.size)
     <= F32(@feed_tph) * F32(still_tolerance)
 }
 

@@ -42,7 +42,7 @@ pub fn cautions(swept: Sweep, best: Pick, surveys: [Survey]) -> Text {
     lines.add("Caution: that's the highest feed rate tried, so a higher one may work too.\n")
   }
 
-  if swept.standings.has_before(start_of_row, standing => standing.is_undecided()) {
+  if swept.standings.has_before(start_of_row, standing => standing.needs_passes()) {
     lines.add("Caution: a higher feed rate is unresolved, and may work with more --max-passes.\n")
   }
 

@@ -160,17 +160,17 @@ pub fn Sweep.needs_passes(self) -> Bool {
   claim result == @job.needs_passes()
 
   prove every index in 0..@job.grid.size {
-    @standings.list()[index].is_undecided() == @job.needs_passes_at(@job.grid.point(index))
+    @standings.list()[index].needs_passes() == @job.needs_passes_at(@job.grid.point(index))
   } by {
-    undecided_as_alone(self, index)
+    needs_passes_as_alone(self, index)
   }
 
-  not @standings.find_first(1, standing => standing.is_undecided()).is_empty()
+  not @standings.find_first(1, standing => standing.needs_passes()).is_empty()
 }
 
-proof fn undecided_as_alone(swept: Sweep, index: Int) {
+proof fn needs_passes_as_alone(swept: Sweep, index: Int) {
   require 0 <= index < swept.job.grid.size
-  claim swept.standings.list()[index].is_undecided()
+  claim swept.standings.list()[index].needs_passes()
     == swept.job.needs_passes_at(swept.job.grid.point(index))
 }
 

@@ -170,21 +170,21 @@ fn try_tile(job: Job, patch: Shape, band: Span, columns: Span) -> Standings {
   proved require band.end <= job.grid.feeds.size() and columns.end <= job.grid.speeds.size()
   claim result.list() == area(job, band.start, band.end, columns)
 
-  var found = try_without_drift(job, patch, band, columns)
+  var found = try_one_circuit(job, patch, band, columns)
   for n, condition in job.conditions {
     invariant found.list() == area(up_to(job, n), band.start, band.end, columns)
 
     proof area_takes_condition(job, n, band, columns)
     if not found.are_final() {
-      found = found.after(try_without_drift(job.under(condition), patch, band, columns))
+      found = found.after(try_one_circuit(job.under(condition), patch, band, columns))
     }
   }
 
   found
 }
 
-// Tries the tile in the job's own circuit, and in none of its conditions.
-fn try_without_drift(job: Job, patch: Shape, band: Span, columns: Span) -> Standings {
+// Tries the tile in just the job's own circuit, which is the fit's or one condition's.
+fn try_one_circuit(job: Job, patch: Shape, band: Span, columns: Span) -> Standings {
   proved require patch.height * patch.width == lane_count
   proved require band.end <= job.grid.feeds.size() and columns.end <= job.grid.speeds.size()
 

@@ -48,7 +48,9 @@ fn standings_one_by_one(job: Job) -> List<Standing> {
     all = verdicts_alone(job, job.grid.point(i).setting())
     Standing {
       as_fitted: all[0],
-      may_hold: all[0] is :on_target and not all.has(:off_target) and not all.has(:overloaded),
+      never_loses_target: all[0] is :on_target
+        and not all.has(:off_target)
+        and not all.has(:overloaded),
       always_settles: not all.has(:overloaded) and not all.has(:unresolved),
     }
   })

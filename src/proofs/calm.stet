@@ -2,17 +2,17 @@
 part of calm
 
 import /src/conservation { are_within, is_in_range, least_tph, load_grows, most_tph }
-import /src/model { Return, drift, load }
+import /src/model { Return, load, rejects_change }
 
-proof fn drift_grows(before: [F32], after: [F32], count: Int) {
+proof fn change_grows(before: [F32], after: [F32], count: Int) {
   require 0 <= count <= before.size == after.size, are_within(before, 1e21), are_within(after, 1e21)
   claim every i in 0..=count {
-    0.0 <= drift(before, after, i) <= drift(before, after, count)
+    0.0 <= rejects_change(before, after, i) <= rejects_change(before, after, count)
   }
 
   decreases count
 
-  if count > 0 { drift_grows(before, after, count - 1) }
+  if count > 0 { change_grows(before, after, count - 1) }
 }
 
 // A little over an epsilon of the larger load for each class.
@@ -56,11 +56,14 @@ proof fn loads_are_close(feed: F32, before: [F32], after: [F32], count: Int, lar
     0.0 <= load(feed, before, i) <= larger and 0.0 <= load(feed, after, i) <= larger
   }
 
-  require every i in 0..=count { 0.0 <= F64(drift(before, after, i)) <= 1.1e-5 * F64(larger) }
+  require every i in 0..=count {
+    0.0 <= F64(rejects_change(before, after, i)) <= 1.1e-5 * F64(larger)
+  }
+
   claim are_close(
     load(feed, before, count),
     load(feed, after, count),
-    drift(before, after, count),
+    rejects_change(before, after, count),
     slack(count, larger),
   )
   decreases count
@@ -72,13 +75,13 @@ proof fn loads_are_close(feed: F32, before: [F32], after: [F32], count: Int, lar
     prove identical(load(feed, before, count), load(feed, before, i) + before[i])
     prove identical(load(feed, after, count), load(feed, after, i) + after[i])
     prove identical(
-      drift(before, after, count),
-      drift(before, after, i) + (after[i] - before[i]).abs(),
+      rejects_change(before, after, count),
+      rejects_change(before, after, i) + (after[i] - before[i]).abs(),
     )
     stay_close(
       load(feed, before, i),
       load(feed, after, i),
-      drift(before, after, i),
+      rejects_change(before, after, i),
       before[i],
       after[i],
       larger,
@@ -116,7 +119,7 @@ proof fn loads_are_calm(feed: F32, before: Return, after: Return) {
 
   require size <= 1000, after.flows.size == size, F32(least_tph) <= feed
 
-  spec change = drift(before.flows, after.flows, size)
+  spec change = rejects_change(before.flows, after.flows, size)
 
   require is_in_range(feed, before), is_in_range(feed, after), change <= feed * F32(still_tolerance)
 
@@ -127,7 +130,7 @@ proof fn loads_are_calm(feed: F32, before: Return, after: Return) {
   load_grows(feed, after.flows, size)
   prove feed <= before.load and feed <= after.load
   prove are_within(before.flows, larger) and are_within(after.flows, larger)
-  drift_grows(before.flows, after.flows, size)
+  change_grows(before.flows, after.flows, size)
   prove F64(change) <= 1.1e-5 * F64(larger)
   loads_are_close(feed, before.flows, after.flows, size, larger)
   close_is_calm(before.load, after.load, change, feed, size)

@@ -107,11 +107,11 @@ spec fn Lanes.has_made(self, batch: Batch, pass: Int) -> Bool {
     )
 }
 
-spec fn Lanes.drift(self, r: RowIndex, k: LaneIndex, pass: Int, count: Int) -> F32 {
+spec fn Lanes.rejects_change(self, r: RowIndex, k: LaneIndex, pass: Int, count: Int) -> F32 {
   require count <= @rejects.size
 
   returned = if pass == 0 { model.empty(@rejects.size) } else { lane_of(@returned, r, k) }
-  model.drift(returned, lane_of(@rejects, r, k), count)
+  model.rejects_change(returned, lane_of(@rejects, r, k), count)
 }
 
 // No running lane has a verdict yet, or has ever been overloaded.
