@@ -2,7 +2,7 @@
 //
 // The model gives each class one grain size. In a wide class, that's far above the grains that just
 // stay on the sieve below, so the model leaves too little residue on that sieve.
-import ./digits { times_ten_to }
+import ./digits
 import ./sieves { Sieves }
 import ./targets { Target }
 
@@ -19,14 +19,10 @@ spec fn excess(coarse_um: F64, fine_um: F64) -> Int {
   coarse * 10.power(max(shift, 0)) - 3 * fine * 10.power(max(-shift, 0))
 }
 
-// Floats would put some gaps of exactly 3, such as from 2.1 to 0.7, on the wrong side.
 fn is_wide(coarse_um: F64, fine_um: F64) -> Bool {
   claim result == (excess(coarse_um, fine_um) > 0)
 
-  (coarse, coarse_exponent) = coarse_um.decimal_digits() else panic("an opening is finite")
-  (fine, fine_exponent) = fine_um.decimal_digits() else panic("an opening is finite")
-  shift = coarse_exponent - fine_exponent
-  times_ten_to(coarse, max(shift, 0)).compare(times_ten_to(3 * fine, max(-shift, 0))) > 0
+  digits.of_float(coarse_um).compare(digits.of_float(fine_um).times(3)) > 0
 }
 
 // Returns a line for each sieve that has a target and is under a wide gap, from coarse to fine.

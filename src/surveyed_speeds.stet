@@ -2,7 +2,7 @@
 //
 // Floats would put some speeds that are exactly 10% away on the wrong side, so this works on the
 // digits of each survey's speed, of which there can be any number before or after the point.
-import ./digits { times_ten_to }
+import ./digits
 import ./grid { Amount }
 import ./lab { Survey }
 
@@ -29,10 +29,5 @@ pub fn is_far(speed: Amount, surveys: [Survey]) -> Bool {
 fn compare(speed: Amount, percent: Int, surveyed_rpm: F64) -> Int {
   claim result == excess(speed, percent, surveyed_rpm).sign()
 
-  (digits, exponent) = surveyed_rpm.decimal_digits() else panic("a survey's speed is finite")
-
-  // The speed is in thousandths, and a percentage is in hundredths.
-  shift = exponent + 1
-  limit = times_ten_to(digits, max(shift, 0)).mul_int(percent)
-  times_ten_to(speed.units, max(-shift, 0)).compare(limit)
+  digits.of_thousandths(speed.units).compare(digits.of_float(surveyed_rpm).percent(percent))
 }
