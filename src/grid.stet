@@ -92,6 +92,9 @@ fn largest_size(ranges: [Range]) -> Int {
   ranges.map(range => range.size()).max() else panic("there's always a range")
 }
 
+pub fn Grid.highest_feed(self) -> Amount { @feed_of_row(0) }
+pub fn Grid.slowest_speed(self) -> Amount { @speeds.at(0) }
+pub fn Grid.row_of(self, index: Int) -> Int { index / @speeds.size() }
 pub fn Grid.feed_of_row(self, row: Int) -> Amount { @feeds.at(@feeds.size() - 1 - row) }
 
 pub fn Grid.point(self, index: Int) -> Point {

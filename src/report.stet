@@ -36,23 +36,20 @@ pub fn cautions(swept: Sweep, best: Pick, surveys: [Survey]) -> Text {
   }
 
   var lines = ""
-  columns = swept.job.grid.speeds.size()
-  start_of_row = best.index - best.index % columns
-  if start_of_row == 0 and swept.job.grid.feeds.size() > 1 {
+  grid = swept.job.grid
+  if grid.feeds.size() > 1 and best.point.feed_tph == grid.highest_feed() {
     lines.add("Caution: that's the highest feed rate tried, so a higher one may work too.\n")
   }
 
-  if swept.standings.has_before(start_of_row, standing => standing.needs_passes()) {
+  if swept.needs_passes_above(best) {
     lines.add("Caution: a higher feed rate is unresolved, and may work with more --max-passes.\n")
   }
 
-  rows_above = best.index / columns
-  if columns > 1
-      and swept.standings.ends_a_row(columns, rows_above, standing => standing.always_settles) {
+  if grid.speeds.size() > 1 and swept.settles_at_fastest_above(best) {
     lines.add("Caution: a faster separator than any tried may give more output.\n")
   }
 
-  if columns > 1 and best.index == start_of_row {
+  if grid.speeds.size() > 1 and best.point.speed_rpm == grid.slowest_speed() {
     lines.add("Caution: that's the slowest speed tried, so a slower one may do better.\n")
   }
 

@@ -158,11 +158,6 @@ pub fn Standings.are_final(self) -> Bool {
   true
 }
 
-pub fn Standings.has_before(self, end: Int, is_wanted: fn(Standing) -> Bool) -> Bool {
-  i = @runs.find_where(run => is_wanted(run.standing)) else return false
-  start_of(@runs, i) < end
-}
-
 // With the list laid out in rows, says whether any of the first few rows ends in a wanted one.
 pub fn Standings.ends_a_row(
   self,

@@ -35,9 +35,14 @@ test "each setting takes in its own verdict in a condition" (pairs: List<(Standi
   expect not before.are_final() or before.after(tried) == before
 }
 
-test "it finds a standing only before the end" (all: List<Standing>, wanted: Standing, at: u8) {
-  end = Int(at) % (all.size + 1)
-  expect standings_of(all).has_before(end, found => found == wanted) == all[..end].has(wanted)
+test "it finds the first few indexes of a standing" (
+  all: List<Standing>,
+  wanted: Standing,
+  few: u8,
+) {
+  limit = Int(few) % (all.size + 1) + 1
+  indexes = List.filled_by(all.size, index => Size(index)).filter(index => all[index] == wanted)
+  expect standings_of(all).find_first(limit, found => found == wanted) == indexes.first_items(limit)
 }
 
 test "it finds a standing only at the end of one of the first rows" (

@@ -151,3 +151,16 @@ pub fn Sweep.needs_passes(self) -> Bool {
 
   not @standings.find_first(1, standing => standing.needs_passes()).is_empty()
 }
+
+// With more passes, some setting at a higher feed rate than the pick's might turn out to hold.
+pub fn Sweep.needs_passes_above(self, pick: Pick) -> Bool {
+  [first] = @standings.find_first(1, standing => standing.needs_passes()) else return false
+  @job.grid.point(first).feed_tph > pick.point.feed_tph
+}
+
+// At the fastest speed, a higher feed rate than the pick's settles as fitted and in each condition.
+pub fn Sweep.settles_at_fastest_above(self, pick: Pick) -> Bool {
+  columns = @job.grid.speeds.size()
+  rows_above = @job.grid.row_of(pick.index)
+  @standings.ends_a_row(columns, rows_above, standing => standing.always_settles)
+}
