@@ -5,17 +5,18 @@
 import cli
 import io
 import system
+import ./cautions
 import ./circuit { Circuit }
 import ./drift { Allowance, Drift }
 import ./drift_report
 import ./fit
-import ./fit_report { Checked }
+import ./fit_report
 import ./gaps { is_under_wide_gap }
 import ./grid { Grid, Point, Range }
 import ./job { Job }
 import ./lab { Lab }
 import ./outcome { Steady }
-import ./replay { replay }
+import ./replay { Checked, replay }
 import ./report
 import ./surveyed_speeds { is_over_ten_percent_outside }
 import ./sweep { Sweep }
@@ -111,7 +112,7 @@ fn study(results: Lab, settings: Grid, options: Options) -> Study {
   }
 
   summary += gaps.cautions(results.sieves, results.targets)
-  summary += fit_report.cautions(plant, checks, results.targets)
+  summary += cautions.on_fit(plant, checks, results.targets)
 
   var sections: List<Text> = [summary]
   if picks.first() is some(best) {

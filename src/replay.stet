@@ -1,17 +1,17 @@
-// Judges a fit, by circulating the fitted plant as each survey was run and comparing the samples.
+// Measures a fit, by circulating the fitted plant as each survey was run and comparing the samples.
 import ./circuit { Circuit }
 import ./lab { Passing, Survey }
 import ./outcome { Stream }
 import ./plant { Plant, Setting }
 import ./sieves
 
-// A fit is poor if it misses a sieve result by more than this many percentage points.
-pub const acceptable_miss = 2.0
+pub data Replay {
+  rejects_tph: F64,
+  worst_miss: F64,  // of any sieve result, in percentage points
+  load_miss: F64,   // as a share of the survey's own load
+}
 
-// It's also poor if it misses the mill's load by more than this share of the survey's own.
-const acceptable_load_miss = 0.05
-
-pub data Replay { rejects_tph: F64, worst_miss: F64, load_miss: F64 }
+pub data Checked { survey: Survey, replay: Replay? }
 
 // Returns none if the plant doesn't settle. The mill's capacity is left out, since it isn't fitted.
 pub fn replay(plant: Plant, survey: Survey, max_passes: Int) -> Replay? {
@@ -34,11 +34,6 @@ pub fn replay(plant: Plant, survey: Survey, max_passes: Int) -> Replay? {
 
   load_miss = (steady.load_tph() - survey.load_tph()).abs() / survey.load_tph()
   Replay { rejects_tph: steady.rejects_tph(), worst_miss, load_miss }
-}
-
-// A miss that's NaN isn't good.
-pub fn Replay.is_good(self) -> Bool {
-  @worst_miss <= acceptable_miss and @load_miss <= acceptable_load_miss
 }
 
 fn sample(survey: Survey, stream: Stream) -> Passing {

@@ -1,3 +1,4 @@
+import ./cautions { fits_well }
 import ./fit { fit_plant }
 import ./lab { Lab }
 import ./samples { Variation, lab_of }
@@ -21,7 +22,7 @@ test "a plant that's fitted to an exact survey reproduces it" (variation: Variat
 test "rounding a survey to a tenth of a point doesn't make its fit poor" (variation: Variation) {
   lab = survey_of(variation.plant())
   found = replayed(fit_plant(lab), lab.surveys[0])
-  expect found.is_good()
+  expect fits_well(found)
   expect ((90.0 + found.rejects_tph) / (90.0 + lab.surveys[0].rejects_tph())).is_near(1.0, 0.03)
 }
 
@@ -58,14 +59,7 @@ test "a wrong result in any sample shows as a miss" {
   }
 
   found = replayed(samples.works(), survey)
-  expect found.worst_miss.is_near(3.0, 0.1) and not found.is_good()
-}
-
-test "a replay that's exactly at both limits is good, and one that's past either isn't" {
-  at_limits = Replay { rejects_tph: 100.0, worst_miss: 2.0, load_miss: 0.05 }
-  expect at_limits.is_good()
-  expect not Replay { ..at_limits, worst_miss: each(2.000_001, F64.nan()) }.is_good()
-  expect not Replay { ..at_limits, load_miss: each(0.050_001, F64.nan()) }.is_good()
+  expect found.worst_miss.is_near(3.0, 0.1) and not fits_well(found)
 }
 
 test "a survey is replayed with its own power and clinker, and with no limit on the load" {

@@ -15,7 +15,7 @@ fn exact_survey(plant: Plant, speed_rpm: F64 = 1000.0) -> Survey {
 
 fn cautions_on(plant: Plant, surveys: [Survey]) -> Text {
   checks = surveys.map(survey => Checked { survey, replay: replay.replay(plant, survey, 2000) })
-  cautions(plant, checks, cement)
+  on_fit(plant, checks, cement)
 }
 
 // Blends the discharge again, so that the true load is off by a percentage of the survey's own.
@@ -47,7 +47,7 @@ test "a replay that's over 5% from a survey's own load is poor, and is called so
 
     // The new blend can move a sieve result by over 2 points, so judge the load alone.
     check = Checked { survey, replay: replayed.map(found => Replay { ..found, worst_miss: 0.0 }) }
-    expect cautions(plant, [check], cement) == if is_poor { poor_fit } else { "" }
+    expect on_fit(plant, [check], cement) == if is_poor { poor_fit } else { "" }
   }
 }
 
@@ -58,6 +58,13 @@ test "a replay that's over 2 points from a sieve result is poor" {
   expect cautions_on(plant, [survey]) == ""
   survey.discharge[6] -= 0.02
   expect cautions_on(plant, [survey]) == poor_fit
+}
+
+test "a replay that's exactly at both limits is good, and one that's past either isn't" {
+  at_limits = Replay { rejects_tph: 100.0, worst_miss: 2.0, load_miss: 0.05 }
+  expect fits_well(at_limits)
+  expect not fits_well(Replay { ..at_limits, worst_miss: each(2.000_001, F64.nan()) })
+  expect not fits_well(Replay { ..at_limits, load_miss: each(0.050_001, F64.nan()) })
 }
 
 // A survey of the works, whose separator draws 200 kW at 1000 rpm.
@@ -106,7 +113,7 @@ test "each survey has all of its cautions in turn, and the sharpness comes last"
   unsettled = Checked { survey, replay: none }
   load = survey.load_tph().to_fixed(1)
   fitted = Plant { ..works, capacity_tph: 100.0, separator: sharp }
-  expect cautions(fitted, [unsettled, unsettled], cement) == """
+  expect on_fit(fitted, [unsettled, unsettled], cement) == """
     Caution: the model fits survey 1 poorly, so don't rely on these results.
     Caution: survey 1 put {load} t/h through the mill, which is above its capacity.
     Caution: survey 1's separator drew 0 kW, but the model gives 200 kW.
