@@ -5,20 +5,19 @@
 import cli
 import io
 import system
+import ./caution_specs { is_over_ten_percent_outside, is_under_wide_gap }
 import ./cautions
 import ./circuit { Circuit }
 import ./drift { Allowance, Drift }
 import ./drift_report
 import ./fit
 import ./fit_report
-import ./gaps { is_under_wide_gap }
 import ./grid { Grid, Point, Range }
 import ./job { Job }
 import ./lab { Lab }
 import ./outcome { Steady }
 import ./replay { Checked, replay }
 import ./report
-import ./surveyed_speeds { is_over_ten_percent_outside }
 import ./sweep { Sweep }
 import ./verdict_table
 
@@ -72,19 +71,19 @@ fn study(results: Lab, settings: Grid, options: Options) -> Study {
   // A recommendation that's far from the surveys always has its caution.
   claim if result.swept.best(options.best).first() is some(best)
       and is_over_ten_percent_outside(best.point.speed_rpm, results.surveys) {
-    result.text.contains(report.far_caution)
+    result.text.contains(cautions.far_from_surveys)
   }
 
   // So does a target that's under a wide gap in the sieves, whatever is recommended.
   claim every target in results.targets {
     if is_under_wide_gap(results.sieves, target.sieve) {
-      result.text.contains(gaps.caution(results.sieves[target.sieve]))
+      result.text.contains(cautions.under_wide_gap(results.sieves[target.sieve]))
     }
   }
 
   // Nobody is told that nothing works, without a caution, if the passes may have been too few.
   claim if not result.has_recommendation and result.swept.job.needs_passes() {
-    result.text.contains(report.passes_caution)
+    result.text.contains(cautions.too_few_passes)
   }
 
   plant = fit.fit_plant(results)
@@ -105,14 +104,7 @@ fn study(results: Lab, settings: Grid, options: Options) -> Study {
   counts = swept.counts()
   var summary = report.headline(plant, picks, counts) + report.tally(counts, settings.size)
   if swept.job.has_drift() { summary += drift_report.summary(swept, counts) }
-  if picks.first() is some(best) {
-    summary += report.cautions(swept, best, results.surveys)
-  } else if swept.needs_passes() {
-    summary += report.passes_caution
-  }
-
-  summary += gaps.cautions(results.sieves, results.targets)
-  summary += cautions.on_fit(plant, checks, results.targets)
+  summary += cautions.all(results, swept, picks, checks)
 
   var sections: List<Text> = [summary]
   if picks.first() is some(best) {

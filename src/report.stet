@@ -1,12 +1,11 @@
 // The report's sections on the sweep: what's recommended, how the settings ended, and why.
 import unicode { Align }
 import ./grid { Point, as_text }
-import ./lab { Lab, Survey }
+import ./lab { Lab }
 import ./outcome { Steady, Stream }
 import ./plant { Plant }
 import ./sieves
-import ./surveyed_speeds { is_over_ten_percent_outside }
-import ./sweep { Counts, Pick, Sweep }
+import ./sweep { Counts, Pick }
 import ./targets { Target }
 
 pub fn headline(plant: Plant, picks: [Pick], counts: Counts) -> Text {
@@ -25,41 +24,6 @@ pub fn tally(counts: Counts, tried: Int) -> Text {
     + "({counts.on_target.with_commas()} on target), {counts.overloaded.with_commas()} overloaded, "
     + "{counts.unresolved.with_commas()} unresolved.\n"
 }
-
-pub const far_caution =
-  "Caution: that's over 10% outside the surveyed speeds, so survey nearer to it first.\n"
-
-// Returns a line for each reason that the best setting might be bettered, or might not work.
-pub fn cautions(swept: Sweep, best: Pick, surveys: [Survey]) -> Text {
-  claim if is_over_ten_percent_outside(best.point.speed_rpm, surveys) {
-    result.contains(far_caution)
-  }
-
-  var lines = ""
-  grid = swept.job.grid
-  if grid.feeds.size() > 1 and best.point.feed_tph == grid.highest_feed() {
-    lines.add("Caution: that's the highest feed rate tried, so a higher one may work too.\n")
-  }
-
-  if swept.needs_passes_above(best) {
-    lines.add("Caution: a higher feed rate is unresolved, and may work with more --max-passes.\n")
-  }
-
-  if grid.speeds.size() > 1 and swept.settles_at_fastest_above(best) {
-    lines.add("Caution: a faster separator than any tried may give more output.\n")
-  }
-
-  if grid.speeds.size() > 1 and best.point.speed_rpm == grid.slowest_speed() {
-    lines.add("Caution: that's the slowest speed tried, so a slower one may do better.\n")
-  }
-
-  if surveyed_speeds.is_far(best.point.speed_rpm, surveys) { lines.add(far_caution) }
-
-  lines
-}
-
-pub const passes_caution =
-  "Caution: a setting is unresolved, and may work with more --max-passes.\n"
 
 pub fn best_settings(plant: Plant, picks: [Pick]) -> Text {
   var rows: List<List<Text>> = [
