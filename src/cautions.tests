@@ -123,8 +123,7 @@ fn exact_survey(plant: Plant, speed_rpm: F64 = 1000.0) -> Survey {
 }
 
 fn cautions_on(plant: Plant, surveys: [Survey]) -> Text {
-  checks = surveys.map(survey => Checked { survey, replay: replay.replay(plant, survey, 2000) })
-  on_fit(plant, checks, cement)
+  on_fit(plant, replay.check_surveys(plant, surveys, 2000), cement)
 }
 
 // Blends the discharge again, so that the true load is off by a percentage of the survey's own.

@@ -9,16 +9,15 @@ import ./caution_specs { is_over_ten_percent_outside, is_under_wide_gap }
 import ./cautions
 import ./circuit { Circuit }
 import ./drift { Allowance, Drift }
-import ./drift_report
 import ./fit
-import ./fit_report
-import ./grid { Grid, Point, Range }
+import ./grid { Grid, Range }
 import ./job { Job }
 import ./lab { Lab }
-import ./outcome { Steady }
-import ./replay { Checked, replay }
-import ./report
+import ./layout
+import ./plant { Plant }
+import ./replay
 import ./sweep { Sweep }
+import ./targets { Target }
 import ./verdict_table
 
 const program = "cement-mill"
@@ -48,6 +47,19 @@ Options is cli.Cli {
 }
 
 fn Options.drift(self) -> Drift { Drift { hardness: @hardness_drift, cut: @cut_drift } }
+
+fn Options.job(self, fitted: Plant, settings: Grid, targets: [Target]) -> Job {
+  Job {
+    circuit: Circuit.new(fitted),
+    grid: settings,
+    targets,
+    max_passes: @max_passes,
+    conditions: @drift().conditions(fitted),
+  }
+}
+
+// A small --max-passes mustn't make the fit look poor.
+fn Options.replay_passes(self) -> Int { max(@max_passes, default_passes) }
 
 // The text is the whole report but its last table, which is written from the sweep.
 data Study { text: Text, swept: Sweep, has_recommendation: Bool }
@@ -86,47 +98,11 @@ fn study(results: Lab, settings: Grid, options: Options) -> Study {
     result.text.contains(cautions.too_few_passes)
   }
 
-  plant = fit.fit_plant(results)
-  swept = sweep.run(Job {
-    circuit: Circuit.new(plant),
-    grid: settings,
-    targets: results.targets,
-    max_passes: options.max_passes,
-    conditions: options.drift().conditions(plant),
-  })
-
+  swept = sweep.run(options.job(fit.fit_plant(results), settings, results.targets))
   picks = swept.best(options.best)
-  checks = results.surveys.map(survey => Checked {
-    survey,
-    replay: replay(plant, survey, max(options.max_passes, default_passes)),
-  })
-
-  counts = swept.counts()
-  var summary = report.headline(plant, picks, counts) + report.tally(counts, settings.size)
-  if swept.job.has_drift() { summary += drift_report.summary(swept, counts) }
-  summary += cautions.all(results, swept, picks, checks)
-
-  var sections: List<Text> = [summary]
-  if picks.first() is some(best) {
-    sections.push(report.best_settings(plant, picks))
-    sections.push(details(results, swept.job, best.point, best.steady))
-  } else if settings.size == 1 and swept.job.outcome_at(settings.point(0)) is :settled(steady) {
-    // Someone who asks about one setting wants to see why it misses.
-    sections.push(details(results, swept.job, settings.point(0), steady))
-  }
-
-  sections.push(fit_report.rates(plant))
-  sections.push(fit_report.separator(plant))
-  sections.push(fit_report.surveys(checks))
-  sections.push("Separator speeds in rpm, by how they end. The overloaded ones choke the mill.\n")
-
-  Study { text: sections.join("\n"), swept, has_recommendation: not picks.is_empty() }
-}
-
-// Shows one setting's size distributions, and then how it fares under any drift.
-fn details(results: Lab, job: Job, point: Point, steady: Steady) -> Text {
-  as_fitted = report.distributions(results, job.circuit.plant, point, steady)
-  if job.has_drift() { as_fitted + "\n" + drift_report.conditions(job, point) } else { as_fitted }
+  checks = replay.check_surveys(swept.job.circuit.plant, results.surveys, options.replay_passes())
+  text = layout.text(results, swept, picks, checks, cautions.all(results, swept, picks, checks))
+  Study { text, swept, has_recommendation: not picks.is_empty() }
 }
 
 fn Study.write(self) {

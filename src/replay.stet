@@ -13,6 +13,10 @@ pub data Replay {
 
 pub data Checked { survey: Survey, replay: Replay? }
 
+pub fn check_surveys(plant: Plant, surveys: [Survey], max_passes: Int) -> List<Checked> {
+  surveys.map(survey => Checked { survey, replay: replay(plant, survey, max_passes) })
+}
+
 // Returns none if the plant doesn't settle. The mill's capacity is left out, since it isn't fitted.
 pub fn replay(plant: Plant, survey: Survey, max_passes: Int) -> Replay? {
   as_surveyed = Plant {

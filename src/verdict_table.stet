@@ -4,6 +4,7 @@ import ./grid { Grid, as_text }
 import ./standing { Standing }
 import ./standings { Standings }
 
+const heading = "Separator speeds in rpm, by how they end. The overloaded ones choke the mill.\n"
 const column_gap = 2
 const piece_bytes = 16 * 1024
 
@@ -37,7 +38,7 @@ pub fn write<E>(grid: Grid, standings: Standings, has_drift: Bool, add: fn(Str) 
     cells => for i, cell in cells { widths[i] = max(widths[i], cell.size) },
   )
 
-  var piece = ""
+  var piece: Text = heading
   each_line(grid, standings, has_drift, cells => {
     if piece.size >= piece_bytes {
       add(piece)

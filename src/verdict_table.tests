@@ -2,10 +2,12 @@ import unicode
 import ./samples { grid_of, standings_of, without_drift }
 import ./targets { Verdict }
 
+// Returns the table without its heading.
 fn format(grid: Grid, all: Standings, has_drift: Bool = false) -> Text {
   var whole = ""
   write(grid, all, has_drift, piece => whole.add(piece))
-  whole
+  expect whole.starts_with(heading)
+  whole.trim_prefix(heading)
 }
 
 // The cells of each line below the titles.
