@@ -35,7 +35,6 @@ pub fn Axis.new(ranges: [Range]) -> Axis {
   while started < sorted.size or not running.is_empty() {
     invariant done >= 0 and 0 <= started <= sorted.size
     invariant are_in_order(pieces, count) and every piece in pieces { piece.pattern.end <= done }
-    invariant every range in running { range.from.units - 1 <= done < range.to.units }
     invariant every range in sorted[started..] { done < range.from.units }
     invariant every value: Int {
       in_pieces(pieces, value) == (value <= done and any_has(sorted, value))

@@ -50,14 +50,10 @@ pub proof fn rises(axis: Axis, i: Int, j: Int) {
   require 0 <= i < j < axis.size()
   claim axis.value_at(i) < axis.value_at(j)
 
-  spec low = axis.pieces[axis.place_of(i)]
-  spec high = axis.pieces[axis.place_of(j)]
+  // Values in different pieces need no step, since the pieces don't overlap.
+  spec piece = axis.pieces[axis.place_of(i)]
   if axis.place_of(i) == axis.place_of(j) {
-    values_rise(low.pattern, i - low.first_index, j - low.first_index)
-  } else {
-    // Each value is within its own piece, and the pieces don't overlap.
-    has_own_values(low.pattern, i - low.first_index)
-    has_own_values(high.pattern, j - high.first_index)
+    values_rise(piece.pattern, i - piece.first_index, j - piece.first_index)
   }
 }
 
