@@ -12,7 +12,7 @@ import ./sieves { Sieves, percent_passing }
 import ./sweep { Pick, Sweep }
 import ./targets { Target }
 
-// A figure that's exactly at its limit gets no caution.
+// A figure gets its caution once it's over its limit. The first two are also in a caution's words.
 const max_outside_percent = 10  // of the slowest or the fastest survey's speed
 const max_gap_ratio = 3         // of a sieve's opening to the next finer one's
 const max_sieve_miss_points = 2.0
