@@ -11,22 +11,36 @@
 8. A caution never changes a verdict, the recommendation or the exit code.
 
 ## Other rules
-- Among settings with the same output, the slowest separator is best, since it takes the least energy.
-- A product that's exactly at a target's limit meets it. No margin is added, and the unrounded number decides.
-- A target is refused if its `min_passing` is above its `max_passing` as they're written, so 100 with 99.97 is refused.
-- Energy per ton counts the mill and the separator, and no fans or conveyors. The mill draws the same power at every load.
-- A survey's distance from the average mill power or clinker, in percent or points, is rounded to 10 places before it's compared with its limit. So one that's exactly at the limit gets no caution.
-- The flow of rejects isn't measured. It's worked out from the sieve results of the discharge, the rejects and the product.
-- A survey is refused unless its product is finer than its clinker and its rejects, and its discharge is between its rejects and its product. So is a file with an unknown field, no survey or no target.
-- The 10% outside the surveyed speeds is worked out exactly, in decimals. A speed between two surveys is never outside them, however far apart they are.
-- A gap between sieves is worked out exactly too, so 2.1 um isn't over 3 times 0.7 um.
-- The fastest speed tried is the highest step of any range, which may be short of that range's end. A higher feed rate that's unresolved there doesn't suggest a faster separator.
-- A survey that doesn't settle when it's replayed fits poorly. Its separator's power is still compared.
-- A setting whose flows stop changing without balancing is unresolved. Rounding can cause that where the rejects are hundreds of times the feed, and more passes don't help then.
-- A range stops at its last step that isn't past its end, and its numbers have at most three decimals.
-- For the cautions, "several" feed rates or speeds means different ones, so `--speed 1050 --speed 1050` is one speed.
+
+### The options
+- Each range is stepped through from its own start, and stops at its last step that isn't past its end.
+- A range's numbers and a drift have at most three decimals, though zeros past the third are accepted.
+- An option other than `--feed` and `--speed` is refused if it's repeated.
 - There are too many settings to count if there are more than 2^56 different ones.
-- A drift is read as a range's numbers are, so zeros past its third decimal are accepted.
+
+### The lab's file
+- A survey's feed rate, speed and mill power must be from 0.001 to 1,000,000, and its separator's power from 0 to 1,000,000.
+- A survey is refused unless its product is finer than its clinker and its rejects, and its discharge is between its rejects and its product. So is a file with an unknown field, no survey or no target.
+- A target is refused if its `min_passing` is above its `max_passing` as they're written, so 100 with 99.97 is refused.
+- The flow of rejects isn't measured. It's worked out from the sieve results of the discharge, the rejects and the product.
+
+### Verdicts and the report
+- The loop starts empty, and a setting is overloaded as soon as one pass exceeds the capacity. It has settled once a pass changes the rejects by at most 0.001% of the feed, and the product is within 0.01% of the feed.
+- A setting whose flows stop changing without balancing is unresolved. Rounding can cause that where the rejects are hundreds of times the feed, and more passes don't help then.
+- A product that's exactly at a target's limit meets it. No margin is added, and the unrounded number decides, so a miss of less than 0.01 points is marked `MISSED by under 0.01`.
+- Hard clinker has every fitted breakage rate lower by its percentage, and soft higher. A coarse cut has the cut size larger by its percentage at every speed, and a fine one smaller. Nothing else changes, not even the power.
 - A setting that's unresolved in a condition doesn't hold, so more `--max-passes` can turn a fragile setting into one that holds.
-- Under drift, a higher feed rate suggests a faster separator whether it's fragile or off target, so long as it settled as fitted and in every condition.
-- One that's unresolved as fitted gets the caution on unresolved feed rates, however it fares in the conditions.
+- Under drift, the best settings are shown with their figures as fitted, and the last table lists the holding and the fragile ones apart.
+- Energy per ton counts the mill and the separator, and no fans or conveyors. The mill draws the same power at every load.
+
+### The cautions
+- The caution on the highest feed rate needs several different feed rates, and those on a faster or a slower separator need several different speeds. So `--speed 1050 --speed 1050` gets neither of those two.
+- For both cautions on passes, a setting counts as unresolved if it's unresolved as fitted, however it fares in the conditions, or if it's fragile but on target or unresolved in every condition.
+- A faster separator is suggested if a higher feed rate settled at the fastest speed, as fitted and in every condition, whether it's fragile or off target. The fastest speed is the highest step of any range, which may be short of that range's end.
+- A speed is far from the surveys if it's below 90% of the slowest one's or above 110% of the fastest one's. So a speed between two surveys never is, however far apart they are.
+- That speed and a gap between sieves are worked out exactly, in decimals, so 2.1 um isn't over 3 times 0.7 um.
+- Each sieve with a target gets at most one caution on its gap, from coarse to fine, and the top sieve gets none. Then each survey has all of its cautions in turn.
+- A survey fits poorly if its replay doesn't settle, or misses a sieve result by more than 2 points, or the mill's load by more than 5% of the survey's own. A small `--max-passes` doesn't cut a replay short.
+- A survey's separator power gets its caution if it differs from the model's by more than 2% of that survey's mill power, even if its replay doesn't settle.
+- A survey is unlike the average if its mill power differs by more than 2% of that average, or its clinker by more than 2 points at a sieve that has a target. Each distance is rounded to 10 places first, so one that's exactly at the limit gets no caution.
+- The caution on sharpness is given when the fit had to hold it at its limit of 10.
